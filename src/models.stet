@@ -6,3 +6,13 @@ pub type Version = Text
 
 // The versions that each version may be upgraded to in one step.
 pub type Upgrades = Map<Version, List<Version>>
+
+// A file in the mirror. `file` is its path below the mirror's folder.
+pub data Image { file: Text, bytes: Size }
+
+pub type Images = Map<Version, Image>
+
+// A router in service. `installed` is none if the inventory doesn't say what it runs.
+pub data Router { name: Text, installed: Version?, target: Version }
+
+pub data Model { images: Images = Map(), upgrades: Upgrades = Map(), routers: List<Router> = [] }

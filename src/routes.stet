@@ -1,5 +1,5 @@
 // Finds a router's way from one version to another.
-import ./models { Version, Upgrades }
+import ./models { Images, Version, Upgrades }
 
 // The versions that a router runs in turn, beginning with the one that it has now.
 pub type Route = List<Version>
@@ -22,7 +22,7 @@ pub spec fn is_route(
 }
 
 // A router is already running the first version of its route, so it needs no image of that one.
-pub spec fn has_images(route: [Version], available: Set<Version>) -> Bool {
+pub spec fn has_images(route: [Version], available: Images) -> Bool {
   every i in 1..route.size { available.has(route[i]) }
 }
 
@@ -30,12 +30,7 @@ pub spec fn has_images(route: [Version], available: Set<Version>) -> Bool {
 data Visit { version: Version, previous: Size }
 
 // Returns a route with the fewest upgrades, among those that need only the available images.
-pub fn find(
-  upgrades: Upgrades,
-  available: Set<Version>,
-  start: Version,
-  target: Version,
-) -> Route? {
+pub fn find(upgrades: Upgrades, available: Images, start: Version, target: Version) -> Route? {
   claim if result is some(route) {
     is_route(route, upgrades, start, target) and has_images(route, available)
   }
@@ -113,12 +108,7 @@ spec fn was_followed(visits: [Visit], from: Version, to: Version) -> Bool {
 }
 
 // Each visit but the first is one possible upgrade away from an earlier one.
-spec fn is_search(
-  visits: [Visit],
-  upgrades: Upgrades,
-  available: Set<Version>,
-  start: Version,
-) -> Bool {
+spec fn is_search(visits: [Visit], upgrades: Upgrades, available: Images, start: Version) -> Bool {
   visits.size > 0 and visits[0].version == start and every i in 1..visits.size {
     visits[i].previous < i
       and available.has(visits[i].version)
@@ -130,7 +120,7 @@ spec fn leads_only_to(
   seen: Set<Version>,
   from: Version,
   upgrades: Upgrades,
-  available: Set<Version>,
+  available: Images,
 ) -> Bool {
   every to: Version {
     if permits(upgrades, from, to) and available.has(to) { seen.has(to) }
@@ -141,7 +131,7 @@ spec fn leads_only_to(
 proof fn no_way_out(
   seen: Set<Version>,
   upgrades: Upgrades,
-  available: Set<Version>,
+  available: Images,
   start: Version,
   target: Version,
 ) {
@@ -159,7 +149,7 @@ proof fn no_way_out(
 proof fn stays_inside(
   seen: Set<Version>,
   upgrades: Upgrades,
-  available: Set<Version>,
+  available: Images,
   route: [Version],
   at: Int,
 ) {

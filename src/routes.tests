@@ -1,7 +1,7 @@
 import ./examples { versions }
 
 fn from_1_to_4(steps: Str, images: Str) -> Route? {
-  find(examples.upgrades(steps), Set.of(versions(images)), "1", "4")
+  find(examples.upgrades(steps), examples.images(images), "1", "4")
 }
 
 test "a route takes the fewest upgrades" {
@@ -21,5 +21,5 @@ test "an upgrade only goes one way, and a cycle ends the search" {
 }
 
 test "a router at its target needs no image" {
-  expect find(Map(), Set(), "1", "1") == versions("1")
+  expect find(Map(), Map(), "1", "1") == versions("1")
 }

@@ -1,0 +1,137 @@
+// Decides which of a model's images stay. Only this module can make a Plan, so the rules on that
+// type hold for every plan that's shown or carried out.
+import ./models { Images, Model, Router, Version }
+import ./routes { Route, has_images, is_route }
+
+pub type Outlook =
+  | unknown_version
+  | routed(Route)
+  | stranded  // It can't reach its target even with the whole mirror.
+
+// Why a router needs an image.
+pub type Role = installed | step | target | unknown_version
+
+// `outlooks` has one entry for each of the model's routers, in the same order.
+pub type Plan {
+  pub readonly model: Model,
+  pub readonly outlooks: List<Outlook>,
+  pub readonly kept: Images,
+}
+  claim @outlooks.size == @model.routers.size
+
+  // A router that could reach its target before pruning still can afterward.
+  claim every router in @model.routers {
+    if can_upgrade(@model, router, @model.images) { can_upgrade(@model, router, @kept) }
+  }
+
+  // A router's installed image stays, if the mirror has it.
+  claim every router in @model.routers {
+    if router.installed is some(version) and @model.images.has(version) { @kept.has(version) }
+  }
+
+  // A router with an unknown version protects all the images for its model.
+  claim every router in @model.routers {
+    if is_unknown(@model, router) {
+      every version, _ in @model.images { @kept.has(version) }
+    }
+  }
+
+  // What's said about each router is true.
+  claim every i, router in @model.routers { is_true(@outlooks[i], @model, router) }
+
+  // The images that stay are just those in which some router has a role.
+  claim every version: Version {
+    @kept.has(version)
+      == (@model.images.has(version) and is_needed(@model.routers, @outlooks, version))
+  }
+
+spec fn can_upgrade(model: Model, router: Router, available: Images) -> Bool {
+  router.installed is some(start) and any route: [Version] {
+    is_route(route, model.upgrades, start, router.target) and has_images(route, available)
+  }
+}
+
+// A version that neither the mirror nor the upgrade table names may be a typing mistake.
+spec fn is_unknown(model: Model, router: Router) -> Bool {
+  version = router.installed else return true
+  not model.images.has(version)
+    and not model.upgrades.has(version)
+    and every _, choices in model.upgrades { not choices.has(version) }
+}
+
+spec fn is_true(outlook: Outlook, model: Model, router: Router) -> Bool {
+  match outlook {
+    :unknown_version => is_unknown(model, router)
+    :routed(route) => not is_unknown(model, router)
+      and router.installed is some(start)
+      and is_route(route, model.upgrades, start, router.target)
+      and has_images(route, model.images)
+    :stranded => not is_unknown(model, router) and not can_upgrade(model, router, model.images)
+  }
+}
+
+// The part that the image of `version` plays for this router, if any.
+pub fn role(router: Router, outlook: Outlook, version: Version) -> Role? {
+  if outlook is :unknown_version { return :unknown_version }
+  if router.installed == version { return :installed }
+  if outlook is :routed(route) and route.has(version) {
+    return if version == router.target { :target } else { :step }
+  }
+
+  none
+}
+
+fn is_needed(routers: [Router], outlooks: [Outlook], version: Version) -> Bool {
+  require routers.size == outlooks.size
+
+  any i in 0..routers.size { role(routers[i], outlooks[i], version) is not none }
+}
+
+fn known_version(model: Model, router: Router) -> Version? {
+  claim result == if is_unknown(model, router) { none } else { router.installed }
+
+  version = try router.installed
+  is_named = model.images.has(version)
+    or model.upgrades.has(version)
+    or model.upgrades.any((_, choices) => choices.has(version))
+  if is_named { version } else { none }
+}
+
+fn outlook_for(model: Model, router: Router) -> Outlook {
+  claim is_true(result, model, router)
+
+  start = known_version(model, router) else return :unknown_version
+  route = routes.find(model.upgrades, model.images, start, router.target) else return :stranded
+  :routed(route)
+}
+
+pub fn make(take model: Model) -> Plan {
+  claim identical(result.model, old model)
+
+  outlooks = model.routers.map(router => outlook_for(model, router))
+  var kept = model.images
+  kept.retain((version, _) => is_needed(model.routers, outlooks, version))
+  prove every i, router in model.routers {
+    if can_upgrade(model, router, model.images) { can_upgrade(model, router, kept) }
+  } by {
+    roles_cover_a_route(model, router, outlooks[i], kept)
+  }
+
+  Plan { model, outlooks, kept }
+}
+
+proof fn roles_cover_a_route(model: Model, router: Router, outlook: Outlook, kept: Images) {
+  require is_true(outlook, model, router)
+  require every version, _ in model.images {
+    if role(router, outlook, version) is not none { kept.has(version) }
+  }
+
+  claim if can_upgrade(model, router, model.images) { can_upgrade(model, router, kept) }
+
+  if outlook is :routed(route) { prove has_images(route, kept) }
+  if outlook is :unknown_version {
+    prove every route: [Version] {
+      if has_images(route, model.images) { has_images(route, kept) }
+    }
+  }
+}
