@@ -7,8 +7,10 @@ pub type Version = Text
 // The versions that each version may be upgraded to in one step.
 pub type Upgrades = Map<Version, List<Version>>
 
+pub type ImageSize = Size where it > 0
+
 // A file in the mirror. `file` is its path below the mirror's folder.
-pub data Image { file: Text, bytes: Size }
+pub data Image { file: Text, bytes: ImageSize }
 
 pub type Images = Map<Version, Image>
 

@@ -2,6 +2,7 @@
 // type hold for every plan that's shown or carried out.
 import ./models { Images, Model, Router, Version }
 import ./routes { Route, has_images, is_route }
+import ./sharing
 
 pub type Outlook =
   | unknown_version
@@ -16,6 +17,7 @@ pub type Plan {
   pub readonly model: Model,
   pub readonly outlooks: List<Outlook>,
   pub readonly kept: Images,
+  pub readonly is_smallest: Bool,  // False if the search stopped before it could be sure.
 }
   claim @outlooks.size == @model.routers.size
 
@@ -97,18 +99,41 @@ fn known_version(model: Model, router: Router) -> Version? {
   if is_named { version } else { none }
 }
 
-fn outlook_for(model: Model, router: Router) -> Outlook {
+// Returns the images that the routes should keep to, so that they share as much as they can.
+fn proposal_for(model: Model, effort: Int) -> sharing.Proposal {
+  var staying = Set<Version>(), trips = List<sharing.Trip>()
+  for router in model.routers {
+    start = known_version(model, router)
+      else return sharing.Proposal { versions: Set.of(model.images.keys()), is_smallest: true }
+
+    staying.add(start)
+    trips.push(sharing.Trip { start, target: router.target })
+  }
+
+  sharing.propose(model, staying, trips, effort)
+}
+
+fn outlook_for(model: Model, router: Router, preferred: Images) -> Outlook {
+  proved require every version, _ in preferred { model.images.has(version) }
   claim is_true(result, model, router)
 
   start = known_version(model, router) else return :unknown_version
-  route = routes.find(model.upgrades, model.images, start, router.target) else return :stranded
-  :routed(route)
+  if routes.find(model.upgrades, preferred, start, router.target) is some(route) {
+    return :routed(route)
+  }
+
+  // The proposal isn't trusted to show that a router is stranded. Only the whole mirror can.
+  :routed(routes.find(model.upgrades, model.images, start, router.target) else return :stranded)
 }
 
-pub fn make(take model: Model) -> Plan {
+pub fn make(take model: Model, effort: Int = sharing.usual_effort) -> Plan {
   claim identical(result.model, old model)
 
-  outlooks = model.routers.map(router => outlook_for(model, router))
+  proposal = proposal_for(model, effort)
+  var preferred = copy model.images
+  preferred.retain((version, _) => proposal.versions.has(version))
+
+  outlooks = model.routers.map(router => outlook_for(model, router, preferred))
   var kept = model.images
   kept.retain((version, _) => is_needed(model.routers, outlooks, version))
   prove every i, router in model.routers {
@@ -117,7 +142,7 @@ pub fn make(take model: Model) -> Plan {
     roles_cover_a_route(model, router, outlooks[i], kept)
   }
 
-  Plan { model, outlooks, kept }
+  Plan { model, outlooks, kept, is_smallest: proposal.is_smallest }
 }
 
 proof fn roles_cover_a_route(model: Model, router: Router, outlook: Outlook, kept: Images) {

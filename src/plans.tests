@@ -1,4 +1,6 @@
+import random
 import ./examples { model, versions }
+import ./models { Image }
 
 fn survivors(images: Str, steps: Str, routers: Str) -> Text {
   make(model(images, steps, routers)).kept.keys().sorted().join(" ")
@@ -33,4 +35,114 @@ test "each image on a route has its own role" {
   router = Router { name: "a", installed: "1", target: "3" }
   roles = versions("1 2 3 4").map(version => role(router, :routed(versions("1 2 3")), version))
   expect roles == [:installed, :step, :target, none]
+}
+
+test "two routers share one stepping stone, though each has a smaller one of its own" {
+  expect survivors("x:6 y:6 both:10 9", "1>x 2>y 1>both 2>both x>9 y>9 both>9", "1>9 2>9")
+    == "9 both"
+}
+
+test "they don't share one that's larger than both of theirs together" {
+  expect survivors("x:6 y:6 both:13 9", "1>x 2>y 1>both 2>both x>9 y>9 both>9", "1>9 2>9")
+    == "9 x y"
+}
+
+test "a longer route is chosen if its images stay anyway" {
+  expect survivors("1 2 3 x:1 9", "1>x x>9 1>2 2>3 3>9", "1>9 2>2 3>3") == "1 2 3 9"
+}
+
+test "a search that runs out of effort says so" {
+  plan =
+    make(model("x:6 y:6 both:10 9", "1>x 2>y 1>both 2>both x>9 y>9 both>9", "1>9 2>9"), effort: 0)
+  expect plan.kept.keys() == versions("x y 9") and not plan.is_smallest
+}
+
+// What follows is a slow model, written from the spec's words. It calls nothing of the planner's.
+
+fn reaches(network: Model, router: Router, images: [Version]) -> Bool {
+  var reached: List<Version> = [router.installed else return false]
+  for _ in images {
+    for from, choices in network.upgrades {
+      for to in choices {
+        if reached.has(from) and images.has(to) { reached.push_unique(to) }
+      }
+    }
+  }
+
+  reached.has(router.target)
+}
+
+fn is_safe(network: Model, images: [Version]) -> Bool {
+  mirror = network.images.keys()
+  named = mirror + network.upgrades.keys() + network.upgrades.values().flat_map(choices => choices)
+  network.routers.all(router => {
+    if router.installed is some(version) and named.has(version) {
+      (images.has(version) or not mirror.has(version))
+        and (reaches(network, router, images) or not reaches(network, router, mirror))
+    } else {
+      images.size == mirror.size
+    }
+  })
+}
+
+fn bytes_of(network: Model, images: [Version]) -> Int {
+  network.images.filter((version, _) => images.has(version)).values().sum(image => image.bytes)
+}
+
+fn fewest_safe_bytes(network: Model) -> Int {
+  var subsets: List<List<Version>> = [[]]
+  for version, _ in network.images { subsets += subsets.map(subset => subset + [version]) }
+  subsets.filter(subset => is_safe(network, subset)).map(subset => bytes_of(network, subset)).min()
+    else panic("keeping everything is safe")
+}
+
+fn check_against_every_subset(network: Model) {
+  plan = make(network)
+  expect plan.is_smallest and is_safe(network, plan.kept.keys())
+  expect bytes_of(network, plan.kept.keys()) == fewest_safe_bytes(network)
+
+  // However soon the search stops, no image can be spared, and a second run would move nothing.
+  for effort in [0, 100, sharing.usual_effort] {
+    kept = make(network, effort).kept
+    expect is_safe(network, kept.keys())
+    expect kept.all((spare, _) => not is_safe(network, kept.keys().filter(other => other != spare)))
+    expect make(Model { ..network, images: kept }, effort).kept == kept
+  }
+}
+
+type Few = Int where 0 <= it <= 5
+
+test "any small model keeps the fewest bytes that are safe" (
+  sizes: List<(Few, Few)>,
+  steps: List<(Few, Few)>,
+  routers: List<(Few?, Few)>,
+) {
+  check_against_every_subset(
+    model(
+      sizes.map(((version, size)) => "{version}:{size + 1}").join(" "),
+      steps.map(((from, to)) => "{from}>{to}").join(" "),
+      routers
+        .map(((version, target)) => "{version.map(known => "{known}") else "?"}>{target}")
+        .join(" "),
+    )
+  )
+}
+
+// Generated models seldom leave a real choice of stepping stones, so these are built to.
+test "a model with many routes keeps the fewest bytes that are safe" {
+  var rng = random.new(each(0..60))
+  var network = model("y z", "", "a>y b>y c>z d>z a>z")
+  stones = versions("1 2 3 4 5 6 7")
+  for stone in stones {
+    network.images[stone] = Image { file: stone, bytes: 1 + rng.below(9) }
+    for from in versions("a b c d") + stones {
+      if rng.below(3) == 0 { network.upgrades.get_or_insert(from, []).push(stone) }
+    }
+
+    for to in versions("y z") {
+      if rng.below(3) == 0 { network.upgrades.get_or_insert(stone, []).push(to) }
+    }
+  }
+
+  check_against_every_subset(network)
 }
