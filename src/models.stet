@@ -1,5 +1,6 @@
 // What's known about one model of router. No image or upgrade is shared between two models, so each
 // model is planned by itself.
+import unicode
 
 // Versions are only names. The upgrade table says what follows what, and their order doesn't.
 pub type Version = Text
@@ -18,3 +19,10 @@ pub type Images = Map<Version, Image>
 pub data Router { name: Text, installed: Version?, target: Version }
 
 pub data Model { images: Images = Map(), upgrades: Upgrades = Map(), routers: List<Router> = [] }
+
+// Every model that's named anywhere, by its name.
+pub type Models = Map<Text, Model>
+
+// The spelling by which models and versions are compared. Several people type them, in folders and
+// in spreadsheets, and a stray capital or space mustn't part a router from its images.
+pub fn canonical(name: Str) -> Text { unicode.trim(name).lower_ascii() }

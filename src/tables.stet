@@ -1,0 +1,91 @@
+// Reads the device inventory and the table of permitted upgrades, which are both CSV files.
+// A row that can't be understood is never skipped, since some router may depend on it.
+import csv
+import unicode
+import ./models { Model, Models, Router, Version, canonical }
+
+pub type Problem =
+  | not_csv(csv.ParseError)
+  | no_column(Text)
+  | no_rows
+  | blank_cell(line: Size, column: Text)
+  | bad_status(line: Size, status: Text)
+
+pub fn Problem.message(self) -> Text {
+  match self {
+    :not_csv(e) => "{e}"
+    :no_column(column) => "there's no column named \"{column}\""
+    :no_rows => "it lists no routers, so every image would leave"
+    :blank_cell(line, column) => "line {line}: \"{column}\" is blank"
+    :bad_status(line, status) => "line {line}: the status is \"{status}\", not active or retired"
+  }
+}
+
+// Adds the routers that are in service.
+pub fn add_inventory(edit models: Models, text: Str) {
+  var has_rows = false
+  each_row(text, ["router", "model", "version", "target"], row => {
+    has_rows = true
+    if not is_in_service(row) { return }
+
+    router = Router {
+      name: filled_cell(row, "router"),
+      installed: installed_version(row),
+      target: canonical(filled_cell(row, "target")),
+    }
+
+    models.get_or_insert(canonical(filled_cell(row, "model")), Model {}).routers.push(router)
+  })
+
+  if not has_rows { fail Problem.no_rows }
+}
+
+pub fn add_upgrades(edit models: Models, text: Str) {
+  each_row(text, ["model", "from", "to"], row => {
+    from = canonical(filled_cell(row, "from"))
+    to = canonical(filled_cell(row, "to"))
+    edit model = models.get_or_insert(canonical(filled_cell(row, "model")), Model {})
+    model.upgrades.get_or_insert(from, []).push_unique(to)
+  })
+}
+
+fn is_in_service(row: csv.Reader) -> Bool {
+  status = row.get("status") else return true
+  match canonical(status) {
+    "" | "active" => true
+    "retired" => false
+    else => fail Problem.bad_status(row.line, status)
+  }
+}
+
+fn installed_version(row: csv.Reader) -> Version? {
+  version = canonical(cell(row, "version"))
+  if version is "" | "?" | "unknown" { none } else { version }
+}
+
+fn cell(row: csv.Reader, column: Str) -> Text {
+  unicode.trim(row.get(column) else panic("each_row checked the columns"))
+}
+
+fn filled_cell(row: csv.Reader, column: Str) -> Text {
+  text = cell(row, column)
+  if text.is_empty() { fail Problem.blank_cell(row.line, column) }
+  text
+}
+
+// A spreadsheet that's set to Catalan separates cells with semicolons, so the separator is guessed.
+fn each_row(text: Str, columns: [Str], handle: fn(csv.Reader) fails Problem) {
+  {
+    var reader = csv.named_reader(text, csv.guess_separator(text))
+    reader.rename_columns(name => canonical(name))
+    for column in columns {
+      if not reader.names.has(column) { fail Problem.no_column(column) }
+    }
+
+    while reader.next() {
+      if not reader.row.all(text_in_cell => text_in_cell.is_blank()) { handle(reader) }
+    }
+  } catch csv.ParseError(e) {
+    fail Problem.not_csv(e)
+  }
+}

@@ -1,0 +1,67 @@
+import ./examples
+
+const header = "router,model,version,target,status\n"
+
+fn inventory(text: Str) -> Models {
+  var found: Models = Map()
+  add_inventory(edit found, text)
+  found
+}
+
+fn upgrade_table(text: Str) -> Models {
+  var found: Models = Map()
+  add_upgrades(edit found, text)
+  found
+}
+
+fn only_router(installed: Version?) -> Models {
+  Map.of_pairs([("m", Model { routers: [Router { name: "Gurb", installed, target: "2a" }] })])
+}
+
+test "an inventory is read however a spreadsheet wrote it" {
+  text = each(
+    "router,model,version,target\nGurb,m,1a,2a",
+    "\u{feff}Target;Notes; Router ;Model;Version\r\n2A;\"teulada, nord\";Gurb ;M\u{a0}; 1A\r\n;;;;\r\n",
+    "{header}Gurb,m,1a,2a,\n\n",
+    "{header}Gurb,m,1a,2a,Active\nVic,,,,retired\n",
+  )
+  expect inventory(text) == only_router("1a")
+}
+
+test "a version can be left unknown" {
+  expect inventory("{header}Gurb,m,{each("", " ", "?", "Unknown")},2a,") == only_router(none)
+}
+
+test "two rows with one name both count" {
+  expect inventory("{header}Gurb,m,1,3,\nGurb,m,2,3,").get("m")?.routers.size == 2
+}
+
+test "an inventory that can't be trusted is refused" {
+  expect inventory(header) fails :no_rows
+  expect inventory("") fails :no_column("router")
+  expect inventory("router,model,target\nGurb,m,2") fails :no_column("version")
+  expect inventory("{header}Gurb,m,1,2,\nVic,,1,2,") fails :blank_cell(3, "model")
+  expect inventory("{header}Gurb,m,1,,") fails :blank_cell(2, "target")
+  expect inventory("{header}Gurb,m,1,2,baixa") fails :bad_status(2, "baixa")
+  expect inventory("{header}Gurb,m,1") fails :not_csv(_)
+  expect inventory("router,model,version,Version,target\nGurb,m,1,2,3") fails :not_csv(_)
+}
+
+test "upgrades are kept apart by model, and a repeated one counts once" {
+  expect upgrade_table("model,from,to\nm,1,2\nn,2,3\nM,1,3A\nm,1,2") == Map.of_pairs([
+    ("m", Model { upgrades: examples.upgrades("1>2 1>3a") }),
+    ("n", Model { upgrades: examples.upgrades("2>3") }),
+  ])
+}
+
+test "an upgrade needs all three of its cells" {
+  expect upgrade_table("model,from,to\nm,,2") fails :blank_cell(2, "from")
+  expect upgrade_table("model,from\nm,1") fails :no_column("to")
+}
+
+test "a damaged inventory is refused or loses no row" (position: u8, new_byte: u8) {
+  var bytes = copy "{header}Gurb,m,1,2,active\nVic,m,?,2,\n".bytes
+  bytes[Int(position) % bytes.size] = new_byte
+  found = inventory(bytes.utf8() else return) catch _ { return }
+  expect found.values().sum(model => model.routers.size) == 2
+}
