@@ -1,0 +1,35 @@
+import system { FakeDisk }
+
+with Fs, Disk, FileInfo, FileControl = FakeDisk.new()
+
+fn scan() -> (Models, List<Text>) {
+  var found: Models = Map()
+  others = add_images(edit found, "mirror")
+  (found, others)
+}
+
+test "an image's path gives its model and version" {
+  expect parse_name("wdr3600/23.05.5.bin") == ("wdr3600", "23.05.5")
+  expect parse_name("APU2/1.0-RC1.IMG.GZ") == ("apu2", "1.0-rc1")
+}
+
+test "other paths aren't images" {
+  name = each("1.bin", "m/1/a.bin", "m/1.bin.sha256", "m/.bin", "m/._1.bin", ".git/1.bin", "m/1")
+  expect parse_name(name) is none
+}
+
+test "images are found with their sizes, and other files are listed" {
+  Fs.files["mirror/M/1.bin"] = "abc"
+  Fs.files["mirror/M/2.bin"] = ""
+  Fs.files["mirror/index.html"] = "hola"
+  (found, others) = scan()
+  expect found.keys() == ["m"]
+  expect found.get("m")?.images == Map.of_pairs([("1", Image { file: "M/1.bin", bytes: 3 })])
+  expect others == ["M/2.bin", "index.html"]
+}
+
+test "two images of one version are refused" {
+  Fs.files["mirror/m/1.bin"] = "a"
+  Fs.files["mirror/m/1.trx"] = "b"
+  expect scan() fails Problem.same_version("m/1.bin", "m/1.trx")
+}
