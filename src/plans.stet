@@ -1,6 +1,6 @@
 // Decides which of a model's images stay. Only this module can make a Plan, so the rules on that
 // type hold for every plan that's shown or carried out.
-import ./models { Images, Model, Router, Version }
+import ./models { Image, Images, Model, Router, Version }
 import ./routes { Route, has_images, is_route }
 import ./sharing
 
@@ -70,6 +70,17 @@ spec fn is_true(outlook: Outlook, model: Model, router: Router) -> Bool {
       and has_images(route, model.images)
     :stranded => not is_unknown(model, router) and not can_upgrade(model, router, model.images)
   }
+}
+
+pub fn Plan.leaving(self) -> List<Image> {
+  claim every image in result { @lets_go(image) }
+  claim every version, image in @model.images { @kept.has(version) or result.has(image) }
+
+  @model.images.filter((version, _) => not @kept.has(version)).values()
+}
+
+pub spec fn Plan.lets_go(self, image: Image) -> Bool {
+  any version, mirrored in @model.images { mirrored == image and not @kept.has(version) }
 }
 
 // The part that the image of `version` plays for this router, if any.

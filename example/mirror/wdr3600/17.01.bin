@@ -1,0 +1,1 @@
+A stand-in for version 17.01 of the wdr3600 firmware.
