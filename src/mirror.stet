@@ -6,11 +6,13 @@ const image_endings: List<Text> = [
   ".bin", ".img", ".img.gz", ".itb", ".npk", ".tar", ".tar.gz", ".trx", ".ubi",
 ]
 
-pub type Problem = same_version(Text, Text)
+pub type Problem = same_version(Text, Text) | folder_link(Text) | unfollowed_link(Text)
 
 pub fn Problem.message(self) -> Text {
   match self {
     :same_version(first, second) => "{first} and {second} are images of the same version"
+    :folder_link(link) => "{link} is a link to a folder, and only links to files are understood"
+    :unfollowed_link(link) => "{link} is a link that can't be followed inside the mirror"
   }
 }
 
@@ -23,27 +25,55 @@ fn parse_name(file: Str) -> (Text, Version)? {
   (canonical(folder), canonical(lower_name.trim_suffix(ending)))
 }
 
+// A regular file, or a link to one. In a link's case, `stat` is that of the file that it leads to.
+data File { name: Text, stat: io.Stat, is_link: Bool }
+
 // Adds the mirror's images to their models, and returns the names of the files that aren't images.
 pub fn add_images(edit models: Models, mirror: Path) -> List<Text> {
-  var others = List<Text>()
+  var files = List<File>(), others = List<Text>()
   for entry in io.walk(mirror, enter: below => below != "lost+found") {
     if entry.stat.kind == :folder { continue }
-
-    // An empty file is a failed upload. As an image, it would be the cheapest stepping stone of
-    // all.
-    if entry.stat.kind == :file
-        and ImageSize.of(entry.stat.size) is some(bytes)
-        and parse_name(entry.name) is some((model_name, version)) {
-      edit model = models.get_or_insert(model_name, Model {})
-      if model.images.get(version) is some(first) {
-        fail Problem.same_version(first.file, entry.name)
-      }
-
-      model.images[version] = Image { file: entry.name, bytes }
+    is_link = entry.stat.kind == :link
+    found: io.Stat? = if is_link { follow_link(entry) } else { entry.stat }
+    if found is some(stat) and stat.kind == :file {
+      files.push(File { name: entry.name, stat, is_link })
     } else {
       others.push(entry.name)
     }
   }
 
+  var links = Map<(Int, Int), List<Text>>()
+  for file in files {
+    if file.is_link { links.get_or_insert(file.identity(), []).push(file.name) }
+  }
+
+  for file in files {
+    // An empty file is a failed upload. As an image, it would be the cheapest stepping stone.
+    (some(bytes), some((model_name, version))) = (
+      ImageSize.of(file.stat.size),
+      parse_name(file.name),
+    ) else {
+      others.push(file.name)
+      continue
+    }
+
+    edit model = models.get_or_insert(model_name, Model {})
+    if model.images.get(version) is some(first) { fail Problem.same_version(first.file, file.name) }
+    model.images[version] = Image {
+      file: file.name,
+      bytes,
+      links: links.get(file.identity()) else [],
+    }
+  }
+
   others
+}
+
+fn File.identity(self) -> (Int, Int) { (@stat.device, @stat.inode) }
+
+// Returns none if the link leads nowhere. If images could hide behind it, nothing is safe to move.
+fn follow_link(entry: io.WalkEntry) -> io.Stat? {
+  stat = try (io.stat(entry.path) catch _ { fail Problem.unfollowed_link(entry.name) })
+  if stat.kind == :folder { fail Problem.folder_link(entry.name) }
+  stat
 }

@@ -1,3 +1,4 @@
+import file_details
 import system { FakeDisk }
 
 with Fs, Disk, FileInfo, FileControl = FakeDisk.new()
@@ -32,4 +33,30 @@ test "two images of one version are refused" {
   Fs.files["mirror/m/1.bin"] = "a"
   Fs.files["mirror/m/1.trx"] = "b"
   expect scan() fails Problem.same_version("m/1.bin", "m/1.trx")
+}
+
+test "a link is an image too, and the file that it leads to knows of it" {
+  Fs.files["mirror/m/1.bin"] = "abc"
+  Fs.files["mirror/n/2.bin"] = "de"
+  file_details.make_symlink("../m/1.bin", "mirror/n/1.bin")
+  file_details.make_symlink("n/1.bin", "mirror/stable")
+  file_details.make_symlink("gone", "mirror/n/3.bin")
+  (found, others) = scan()
+  links: List<Text> = ["n/1.bin", "stable"]
+  expect found.values().flat_map(model => model.images.values()) == [
+    Image { file: "m/1.bin", bytes: 3, links },
+    Image { file: "n/1.bin", bytes: 3, links },
+    Image { file: "n/2.bin", bytes: 2 },
+  ]
+  expect others == ["n/3.bin", "stable"]
+}
+
+test "a link that could hide images is refused" {
+  Fs.files["mirror/m/1.bin"] = "abc"
+  Fs.files["elsewhere/2.bin"] = "de"
+  file_details.make_symlink("m", "mirror/n")
+  expect scan() fails Problem.folder_link("n")
+
+  file_details.make_symlink("../../elsewhere/2.bin", "mirror/m/2.bin")
+  expect scan() fails Problem.unfollowed_link("m/2.bin")
 }

@@ -38,13 +38,19 @@ pub type Plan {
     }
   }
 
+  // Moving an image mustn't break a link, through which another model may get its own image.
+  claim every version, image in @model.images {
+    if not image.links.is_empty() { @kept.has(version) }
+  }
+
   // What's said about each router is true.
   claim every i, router in @model.routers { is_true(@outlooks[i], @model, router) }
 
-  // The images that stay are just those in which some router has a role.
-  claim every version: Version {
+  // The images that stay are just those that a link leads to, or in which some router has a role.
+  claim every version, image in @kept { @model.images.get(version) == image }
+  claim every version, image in @model.images {
     @kept.has(version)
-      == (@model.images.has(version) and is_needed(@model.routers, @outlooks, version))
+      == (not image.links.is_empty() or is_needed(@model.routers, @outlooks, version))
   }
 
 spec fn can_upgrade(model: Model, router: Router, available: Images) -> Bool {
@@ -112,7 +118,8 @@ fn known_version(model: Model, router: Router) -> Version? {
 
 // Returns the images that the routes should keep to, so that they share as much as they can.
 fn proposal_for(model: Model, effort: Int) -> sharing.Proposal {
-  var staying = Set<Version>(), trips = List<sharing.Trip>()
+  var staying = Set.of(model.images.filter((_, image) => not image.links.is_empty()).keys())
+  var trips = List<sharing.Trip>()
   for router in model.routers {
     start = known_version(model, router)
       else return sharing.Proposal { versions: Set.of(model.images.keys()), is_smallest: true }
@@ -146,7 +153,9 @@ pub fn make(take model: Model, effort: Int = sharing.usual_effort) -> Plan {
 
   outlooks = model.routers.map(router => outlook_for(model, router, preferred))
   var kept = model.images
-  kept.retain((version, _) => is_needed(model.routers, outlooks, version))
+  kept.retain(
+    (version, image) => not image.links.is_empty() or is_needed(model.routers, outlooks, version)
+  )
   prove every i, router in model.routers {
     if can_upgrade(model, router, model.images) { can_upgrade(model, router, kept) }
   } by {

@@ -57,6 +57,12 @@ test "a search that runs out of effort says so" {
   expect plan.kept.keys() == versions("x y 9") and not plan.is_smallest
 }
 
+test "an image that a link leads to stays, so routes prefer it" {
+  var network = model("x:1 9", "1>x 1>y x>9 y>9", "1>9")
+  network.images["y"] = Image { file: "m/y.bin", bytes: 50, links: ["m/stable"] }
+  expect make(network).kept.keys() == versions("9 y")
+}
+
 // What follows is a slow model, written from the spec's words. It calls nothing of the planner's.
 
 fn reaches(network: Model, router: Router, images: [Version]) -> Bool {

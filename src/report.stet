@@ -47,6 +47,11 @@ fn image_lines(plan: Plan) -> List<Text> {
     verdict = if plan.kept.has(version) { "keep " } else { "leave" }
     lines.push("  {verdict}  {image.file} ({size_text(image.bytes)})")
 
+    for link in image.links {
+      reason = if link == image.file { "a link, and links never move" } else { "linked as {link}" }
+      lines.push("           {reason}")
+    }
+
     var names = Map<Role, List<Text>>()
     for i, router in plan.model.routers {
       role = plans.role(router, plan.outlooks[i], version) else continue

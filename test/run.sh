@@ -24,6 +24,13 @@ expect_exit 0 "$PROGRAM" mirror routers.csv upgrades.csv
 expect_text out 'stepping stone for Gurb-Església, Vic-Seminari'
 expect_text out 'Leaving: 2 images'
 
+ln -s 21.02.bin mirror/wdr3600/stable.bin
+expect_exit 0 "$PROGRAM" mirror routers.csv upgrades.csv
+expect_text out 'linked as wdr3600/stable.bin'
+expect_text out 'a link, and links never move'
+expect_text out 'Leaving: 1 image,'
+rm mirror/wdr3600/stable.bin
+
 expect_exit 2 "$PROGRAM" missing routers.csv upgrades.csv
 expect_text err 'no such file or folder'
 
