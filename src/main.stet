@@ -1,7 +1,8 @@
-// stepstone MIRROR INVENTORY UPGRADES
+// stepstone MIRROR INVENTORY UPGRADES [--move-to COLD]
 import cli
 import io
 import system
+import ./cold_storage { Mover }
 import ./mirror
 import ./models { Models }
 import ./plans { Plan }
@@ -14,14 +15,15 @@ data Options {
   mirror: cli.File,     // the folder of images, named as in MODEL/VERSION.bin
   inventory: cli.File,  // a CSV file: router, model, version, target and, if you like, status
   upgrades: cli.File,   // a CSV file: model, from, to
+  move_to: cli.File?,   // move the images that can leave to this folder, and don't just list them
 }
 
 Options is cli.Cli {
-  mirror as "MIRROR", inventory as "INVENTORY", upgrades as "UPGRADES"
+  mirror as "MIRROR", inventory as "INVENTORY", upgrades as "UPGRADES", move_to as "--move-to COLD"
 }
 
 // The ways that a run can fail. Each one holds the message for the user.
-type Failure = bad_input(Text) | lost_output(Text)
+type Failure = not_moved(Text) | bad_input(Text) | lost_output(Text)
 
 fn read_table(file: cli.File, add: fn(Str) fails tables.Problem) {
   add(io.read_text(file.path())) catch e {
@@ -33,7 +35,9 @@ fn read_table(file: cli.File, add: fn(Str) fails tables.Problem) {
 }
 
 // Plans every model, and prints the plans.
-fn preview(options: Options) -> Map<Text, Plan> {
+fn show_plans(options: Options) -> Map<Text, Plan> {
+  claim never uses files except [files.read]
+
   var found: Models = Map()
   others = mirror.add_images(edit found, options.mirror.path()) catch e {
     fail Failure.bad_input(match e {
@@ -57,7 +61,43 @@ fn print(text: Str) {
   }
 }
 
-fn run(options: Options) { _ = preview(options) }
+fn preview(options: Options) {
+  // This waits for a run that's moving images, so as not to show a mirror that's half pruned.
+  _lock = io.Folder.open_to_read(options.mirror.path()).lock(shared: true) catch e {
+    fail Failure.bad_input(e.unquoted())
+  }
+
+  _ = show_plans(options)
+}
+
+fn prune(options: Options, cold: Path) {
+  // The mover locks the mirror, so it has to be opened before the plans are made.
+  mover = Mover.open(options.mirror.path(), cold) catch e {
+    fail Failure.bad_input(match e {
+      cold_storage.Problem(problem) => problem.message()
+      io.Error(cause) => cause.unquoted()
+    })
+  }
+
+  var outcome = cold_storage.Outcome {}
+  for _, plan in show_plans(options) { mover.carry_out(plan, edit outcome) }
+  for failed in outcome.failed { _ = report_error(1, "{failed.image.file}: {failed.reason}") }
+
+  print("Moved to cold storage: {report.total(outcome.moved)}.\n")
+  if not outcome.failed.is_empty() {
+    fail Failure.not_moved(
+      "couldn't move {report.total(outcome.failed.map(failed => failed.image))}"
+    )
+  }
+}
+
+fn run(options: Options) {
+  // A preview changes nothing.
+  claim if options.move_to is none { prune never called }
+  claim never uses files except [files.read, io.Folder.lock, prune]
+
+  if options.move_to is some(cold) { prune(options, cold.path()) } else { preview(options) }
+}
 
 // Prints the message on standard error, with any control characters escaped, and returns the code.
 fn report_error(exit_code: u8, message: Str) -> u8 {
@@ -68,6 +108,7 @@ fn main() -> u8 {
   options = cli.read<Options>("stepstone") catch e { return cli.report(e) }
   run(options) catch failure {
     return match failure {
+      :not_moved(message) => report_error(1, message)
       :bad_input(message) => report_error(2, message)
       :lost_output(message) => report_error(3, message)
     }

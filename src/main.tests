@@ -1,7 +1,10 @@
 // These tests run the real main on a simulated machine.
-import server/scenarios { CommandResult, run_command, start_command, write_file }
+import server/scenarios {
+  CommandResult, check_concurrent, read_file, run_command, start_command, write_file,
+}
 
 const inputs = "mirror routers.csv upgrades.csv"
+const pruning = "mirror routers.csv upgrades.csv --move-to cold"
 
 const inventory = """
   router,model,version,target,status
@@ -62,9 +65,18 @@ fn with_mirror(scene: fn()) {
     write_file("routers.csv", inventory)
     write_file("upgrades.csv", upgrades)
     write_file("mirror/index.html", "hola")
+    write_file("cold/README", "")
     for image in images { write_file("mirror/{image}", image) }
     scene()
   })
+}
+
+const leaving: List<Text> = ["old/1.bin", "wdr/0.bin", "wdr/3.bin"]
+const staying: List<Text> = ["nano/1.bin", "wdr/1.bin", "wdr/4.bin", "wdr/5.bin"]
+
+// The images that are whole in this folder.
+fn images_in(folder: Str) -> List<Text> {
+  images.filter(image => read_file("{folder}/{image}") == image)
 }
 
 fn refusal(message: Str) -> CommandResult {
@@ -74,6 +86,7 @@ fn refusal(message: Str) -> CommandResult {
 test "a preview names the routers that justify each survivor" with scenarios {
   with_mirror(() => {
     expect run_command(inputs) == CommandResult { stdout: expected_preview }
+    expect images_in("mirror") == images
   })
 }
 
@@ -105,10 +118,60 @@ test "input that's missing or wrong is refused" with scenarios {
   })
 }
 
-test "a report that nobody reads is a failure" with scenarios {
+test "a report that nobody reads is a failure, and nothing moves" with scenarios {
   with_mirror(() => {
-    process = start_command(inputs)
+    process = start_command(pruning)
     process.close_output()
     expect process.wait_for_exit(1m) == 3
+    expect images_in("mirror") == images
+  })
+}
+
+test "pruning moves what the preview listed, and a second run moves nothing" with scenarios {
+  with_mirror(() => {
+    stdout = "{expected_preview}Moved to cold storage: 3 images, 27 B.\n"
+    expect run_command(pruning) == CommandResult { stdout }
+    expect images_in("mirror") == staying and images_in("cold") == leaving
+    expect read_file("mirror/index.html") == "hola"
+    expect run_command(pruning).stdout.ends_with("Moved to cold storage: 0 images, 0 B.\n")
+  })
+}
+
+test "a different file in cold storage is never replaced, and the rest still move" with scenarios {
+  with_mirror(() => {
+    other = each("wdr/0.BIN", "wdr/0.bin and more", "wdr/", "")
+    write_file("cold/wdr/0.bin", other)
+    expect run_command(pruning) == CommandResult {
+      exit_code: 1,
+      stdout: "{expected_preview}Moved to cold storage: 2 images, 18 B.\n",
+      stderr: """
+        stepstone: wdr/0.bin: cold storage has another file of that name
+        stepstone: couldn't move 1 image, 9 B
+
+        """,
+    }
+
+    expect read_file("cold/wdr/0.bin") == other and images_in("mirror").has("wdr/0.bin")
+  })
+}
+
+test "cold storage has to exist, apart from the mirror" with scenarios {
+  with_mirror(() => {
+    expect run_command("{inputs} --move-to x") == refusal("x: no such file or folder")
+    for cold in ["mirror", "mirror/wdr", "."] {
+      expect run_command("{inputs} --move-to {cold}")
+        == refusal("cold storage and the mirror have to be separate folders")
+    }
+
+    expect images_in("mirror") == images
+  })
+}
+
+// With only Gurb, the plan keeps version 3 and moves 4. With Vic too, it's the other way around.
+test "two runs at once act as if one ran after the other" with scenarios {
+  with_mirror(() => {
+    write_file("gurb.csv", "router,model,version,target\nGurb,wdr,1,5")
+    write_file("mirror/wdr/3.bin", "small")
+    check_concurrent(each(pruning, inputs), "mirror gurb.csv upgrades.csv --move-to cold")
   })
 }

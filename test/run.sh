@@ -31,6 +31,12 @@ expect_text out 'a link, and links never move'
 expect_text out 'Leaving: 1 image,'
 rm mirror/wdr3600/stable.bin
 
+mkdir cold
+expect_exit 0 "$PROGRAM" mirror routers.csv upgrades.csv --move-to cold
+expect_text out 'Moved to cold storage: 2 images'
+[ "$(echo cold/*/*)" = 'cold/wdr3600/18.06.bin cold/wdr3600/21.02.bin' ]
+[ "$(cd mirror/wdr3600 && echo *)" = '15.05.bin 17.01.bin 19.07.bin 23.05.bin' ]
+
 expect_exit 2 "$PROGRAM" missing routers.csv upgrades.csv
 expect_text err 'no such file or folder'
 
