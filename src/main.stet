@@ -79,6 +79,8 @@ fn prune(options: Options, cold: Path) {
     })
   }
 
+  mover.sync_earlier_moves() catch e { fail Failure.not_moved(e.unquoted()) }
+
   var outcome = cold_storage.Outcome {}
   for _, plan in show_plans(options) { mover.carry_out(plan, edit outcome) }
   for failed in outcome.failed { _ = report_error(1, "{failed.image.file}: {failed.reason}") }

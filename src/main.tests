@@ -59,13 +59,16 @@ const expected_preview = """
 
   """
 
+type ColdDisk = same | separate
+
 // Runs a test's commands on a machine with a small mirror, where each image holds its own name.
-fn with_mirror(scene: fn()) {
+fn with_mirror(cold_disk: ColdDisk = :same, scene: fn()) {
   scenarios.run(main, autostart: false, () => {
     write_file("routers.csv", inventory)
     write_file("upgrades.csv", upgrades)
     write_file("mirror/index.html", "hola")
     write_file("cold/README", "")
+    if cold_disk == :separate { scenarios.main_host().edit_disk(disk => disk.mount("cold")) }
     for image in images { write_file("mirror/{image}", image) }
     scene()
   })
@@ -128,7 +131,7 @@ test "a report that nobody reads is a failure, and nothing moves" with scenarios
 }
 
 test "pruning moves what the preview listed, and a second run moves nothing" with scenarios {
-  with_mirror(() => {
+  with_mirror(each(ColdDisk.all), () => {
     stdout = "{expected_preview}Moved to cold storage: 3 images, 27 B.\n"
     expect run_command(pruning) == CommandResult { stdout }
     expect images_in("mirror") == staying and images_in("cold") == leaving
@@ -138,7 +141,7 @@ test "pruning moves what the preview listed, and a second run moves nothing" wit
 }
 
 test "a different file in cold storage is never replaced, and the rest still move" with scenarios {
-  with_mirror(() => {
+  with_mirror(each(ColdDisk.all), () => {
     other = each("wdr/0.BIN", "wdr/0.bin and more", "wdr/", "")
     write_file("cold/wdr/0.bin", other)
     expect run_command(pruning) == CommandResult {
@@ -173,5 +176,37 @@ test "two runs at once act as if one ran after the other" with scenarios {
     write_file("gurb.csv", "router,model,version,target\nGurb,wdr,1,5")
     write_file("mirror/wdr/3.bin", "small")
     check_concurrent(each(pruning, inputs), "mirror gurb.csv upgrades.csv --move-to cold")
+  })
+}
+
+test "an image that's already in cold storage just leaves the mirror" with scenarios {
+  with_mirror(each(ColdDisk.all), () => {
+    write_file("cold/wdr/0.bin", "wdr/0.bin")
+    expect run_command(pruning).exit_code == 0
+    expect images_in("mirror") == staying and images_in("cold") == leaving
+  })
+}
+
+test "if cold storage is full, the images stay in the mirror" with scenarios {
+  with_mirror(:separate, () => {
+    scenarios.main_host().edit_disk(disk => { disk.free_bytes = 4 })
+    expect run_command(pruning).exit_code == 1
+    expect images_in("mirror") == images
+  })
+}
+
+test "whatever fails, no image is lost, and another run finishes the job" with scenarios {
+  with_mirror(each(ColdDisk.all), () => {
+    exit_code = simulate(() => run_command(pruning).exit_code)
+    if each(true, false) { scenarios.power_loss() }
+    in_mirror = images_in("mirror")
+    in_cold = images_in("cold")
+    expect staying.all(image => in_mirror.has(image))
+    expect leaving.all(image => in_mirror.has(image) or in_cold.has(image))
+    if exit_code == 0 { expect in_mirror == staying }
+
+    expect run_command(pruning).exit_code == 0
+    scenarios.power_loss()
+    expect images_in("mirror") == staying and images_in("cold") == leaving
   })
 }

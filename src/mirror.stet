@@ -6,6 +6,9 @@ const image_endings: List<Text> = [
   ".bin", ".img", ".img.gz", ".itb", ".npk", ".tar", ".tar.gz", ".trx", ".ubi",
 ]
 
+// The top of a disk has this folder, which only root may read.
+pub const repair_folder = "lost+found"
+
 pub type Problem = same_version(Text, Text) | folder_link(Text) | unfollowed_link(Text)
 
 pub fn Problem.message(self) -> Text {
@@ -31,7 +34,7 @@ data File { name: Text, stat: io.Stat, is_link: Bool }
 // Adds the mirror's images to their models, and returns the names of the files that aren't images.
 pub fn add_images(edit models: Models, mirror: Path) -> List<Text> {
   var files = List<File>(), others = List<Text>()
-  for entry in io.walk(mirror, enter: below => below != "lost+found") {
+  for entry in io.walk(mirror, enter: below => below != repair_folder) {
     if entry.stat.kind == :folder { continue }
     is_link = entry.stat.kind == :link
     found: io.Stat? = if is_link { follow_link(entry) } else { entry.stat }

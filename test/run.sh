@@ -37,6 +37,29 @@ expect_text out 'Moved to cold storage: 2 images'
 [ "$(echo cold/*/*)" = 'cold/wdr3600/18.06.bin cold/wdr3600/21.02.bin' ]
 [ "$(cd mirror/wdr3600 && echo *)" = '15.05.bin 17.01.bin 19.07.bin 23.05.bin' ]
 
+# A link in cold storage that leads back to the mirror mustn't pass for a copy.
+echo old > mirror/wdr3600/14.07.bin
+ln -s ../../mirror/wdr3600/14.07.bin cold/wdr3600/14.07.bin
+expect_exit 1 "$PROGRAM" mirror routers.csv upgrades.csv --move-to cold
+expect_text mirror/wdr3600/14.07.bin old
+
+# Shared memory stands in for a second disk, where there is any.
+if other_disk=$(mktemp -d /dev/shm/cold.XXXXXX); then
+  trap 'rm -r "$other_disk"' EXIT
+  head -c 3000000 /dev/urandom > original
+  cp original mirror/wdr3600/14.07.bin
+  expect_exit 0 "$PROGRAM" mirror routers.csv upgrades.csv --move-to "$other_disk"
+  cmp original "$other_disk/wdr3600/14.07.bin"
+  [ ! -e mirror/wdr3600/14.07.bin ]
+fi
+
+# Two files that differ only in their last bytes aren't copies.
+rm cold/wdr3600/14.07.bin
+{ head -c 3000000 /dev/zero; echo new; } > mirror/wdr3600/14.07.bin
+{ head -c 3000000 /dev/zero; echo old; } > cold/wdr3600/14.07.bin
+expect_exit 1 "$PROGRAM" mirror routers.csv upgrades.csv --move-to cold
+expect_text err 'another file of that name'
+
 expect_exit 2 "$PROGRAM" missing routers.csv upgrades.csv
 expect_text err 'no such file or folder'
 
