@@ -47,6 +47,7 @@ pub data Outcome { moved: List<Image> = [], failed: List<Failed> = [] }
 // No route needs any of these images, so it's safe to stop after any of them, or to skip one.
 pub fn Mover.carry_out(self, plan: Plan, edit outcome: Outcome) {
   claim before Mover.move_image(_, image) { plan.lets_go(image) }
+  claim never uses files except [Mover.move_image]
 
   for image in plan.leaving() {
     @move_image(image) catch e {

@@ -9,6 +9,15 @@ import ./plans { Plan }
 import ./report
 import ./tables
 
+// Carrying out a plan is the only way in which this program changes a file.
+claim never uses files except [
+  files.read,
+  io.Folder.open_to_edit,
+  io.Folder.lock,
+  io.Folder.sync,
+  Mover.carry_out,
+]
+
 // Shows which firmware images can leave a mirror, while every router in service keeps its recovery
 // image and a route to its target version.
 data Options {

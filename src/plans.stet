@@ -91,6 +91,14 @@ pub spec fn Plan.lets_go(self, image: Image) -> Bool {
 
 // The part that the image of `version` plays for this router, if any.
 pub fn role(router: Router, outlook: Outlook, version: Version) -> Role? {
+  claim match result {
+    some(:installed) => router.installed == version
+    some(:step) => outlook is :routed(route) and route.has(version) and version != router.target
+    some(:target) => outlook is :routed(_) and version == router.target
+    some(:unknown_version) => outlook is :unknown_version
+    none => router.installed != version
+  }
+
   if outlook is :unknown_version { return :unknown_version }
   if router.installed == version { return :installed }
   if outlook is :routed(route) and route.has(version) {
