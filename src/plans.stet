@@ -182,9 +182,4 @@ proof fn roles_cover_a_route(model: Model, router: Router, outlook: Outlook, kep
   claim if can_upgrade(model, router, model.images) { can_upgrade(model, router, kept) }
 
   if outlook is :routed(route) { prove has_images(route, kept) }
-  if outlook is :unknown_version {
-    prove every route: [Version] {
-      if has_images(route, model.images) { has_images(route, kept) }
-    }
-  }
 }

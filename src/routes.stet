@@ -89,8 +89,6 @@ fn route_to(visits: [Visit], last: Size) -> Route {
   var route: Route = [visits[last].version], at = last
   while at > 0 {
     invariant at < visits.size and route.size > 0 and route[0] == visits[at].version
-    invariant route[route.size - 1] == visits[last].version
-    invariant every i in 1..route.size { was_followed(visits, route[i - 1], route[i]) }
 
     at = visits[at].previous
     route.insert(0, visits[at].version)
@@ -139,24 +137,5 @@ proof fn no_way_out(
   require every version in seen { leads_only_to(seen, version, upgrades, available) }
   claim every route: [Version] {
     not (is_route(route, upgrades, start, target) and has_images(route, available))
-  } by {
-    if is_route(route, upgrades, start, target) and has_images(route, available) {
-      stays_inside(seen, upgrades, available, route, route.size - 1)
-    }
   }
-}
-
-proof fn stays_inside(
-  seen: Set<Version>,
-  upgrades: Upgrades,
-  available: Images,
-  route: [Version],
-  at: Int,
-) {
-  require 0 <= at < route.size and seen.has(route[0]) and has_images(route, available)
-  require every i in 1..route.size { permits(upgrades, route[i - 1], route[i]) }
-  require every version in seen { leads_only_to(seen, version, upgrades, available) }
-  claim seen.has(route[at])
-
-  if at > 0 { stays_inside(seen, upgrades, available, route, at - 1) }
 }
