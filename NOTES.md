@@ -6,6 +6,8 @@
   half is the safer reading, and keeps more images.
 - **What stays for a router that already can't reach its target?** The spec only promises its
   installed image, so that's all that it keeps, with a warning. Its target image may leave.
+- **Where does a router's target come from?** From its row in the inventory, where it can't be
+  blank. The program never guesses which version is the newest.
 - **What should sharing save?** The server is short of room, so it saves bytes, even where that
   gives a router more upgrades to take.
 
@@ -13,7 +15,25 @@
 1. A router that could reach its target version before pruning still can afterward.
 2. A router's installed image stays, if the mirror has it.
 3. A router with an unknown version protects all the images for its model.
-4. Every image that stays has a named reason, and no image stays that the routers could do without.
+4. Every image that stays has a named reason, and none stays that no router or link depends on.
 5. No image is ever lost: whatever fails, it's whole in the mirror or in cold storage, and nothing
    in cold storage is overwritten.
 6. A preview changes nothing.
+
+## Other rules
+- A route needs an image of every version after the installed one, including the target.
+- An image that no router needs leaves, even the newest, or the last one of its model.
+- Models, versions and column names are compared without the spaces around them or ASCII case.
+- Tables are UTF-8, and may be separated by commas, semicolons, tabs or bars. Other columns and
+  blank rows are ignored. Two routers with the same name both count.
+- A row that can't be understood stops the run, and so does an inventory with no rows.
+- Two image files for one version of a model stop the run.
+- An empty file isn't an image, and nor is one whose name or folder begins with a dot. Checksum and
+  signature files stay where they are, as do folders that end up empty. `lost+found` isn't read.
+- A symbolic link never moves, and nor does the image that it leads to. A link that's named like an
+  image counts as one, at the size of its file. A link to a folder, or out of the mirror, stops the run.
+- Cold storage can't be inside the mirror or contain it, and is never created.
+- If cold storage already has an identical file, the mirror's is just removed. If it has a different
+  one, that image stays in the mirror. One image that can't move doesn't stop the others.
+- `--move-to` makes its own plan from the files as they are then, and prints it before anything moves.
+- A run waits while another is moving images out of the same mirror.
