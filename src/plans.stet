@@ -50,7 +50,8 @@ pub type Plan {
   claim every version, image in @kept { @model.images.get(version) == image }
   claim every version, image in @model.images {
     @kept.has(version)
-      == (not image.links.is_empty() or is_needed(@model.routers, @outlooks, version))
+      == (not image.links.is_empty()
+        or any i, router in @model.routers { role(router, @outlooks[i], version) is not none })
   }
 
 spec fn can_upgrade(model: Model, router: Router, available: Images) -> Bool {
