@@ -32,6 +32,7 @@
   signature files stay where they are, as do folders that end up empty. `lost+found` isn't read.
 - A symbolic link never moves, and nor does the image that it leads to. A link that's named like an
   image counts as one, at the size of its file. A link to a folder, or out of the mirror, stops the run.
+- Hard links are one file, so a symbolic link to one of its names keeps them all.
 - Cold storage can't be inside the mirror or contain it, and is never created.
 - If cold storage already has an identical file, the mirror's is just removed. If it has a different
   one, that image stays in the mirror. One image that can't move doesn't stop the others.

@@ -14,6 +14,16 @@ test "an image's path gives its model and version" {
   expect parse_name("APU2/1.0-RC1.IMG.GZ") == ("apu2", "1.0-rc1")
 }
 
+// These are written out from README.md, so that a slip in `image_endings` shows.
+test "each ending that the README lists makes an image" {
+  ending = each(".bin", ".img", ".img.gz", ".itb", ".npk", ".tar", ".tar.gz", ".trx", ".ubi")
+  expect parse_name("m/7.1{ending}") == ("m", "7.1")
+  expect parse_name(" M / 7.1A {ending.upper_ascii()}") == ("m", "7.1a")
+  expect parse_name("m/7.1{ending}{each(".sha256", ".sig", ".asc", ".part")}") is none
+}
+
+test "no other ending does" { expect image_endings.size == 9 }
+
 test "other paths aren't images" {
   name = each("1.bin", "m/1/a.bin", "m/1.bin.sha256", "m/.bin", "m/._1.bin", ".git/1.bin", "m/1")
   expect parse_name(name) is none
@@ -27,6 +37,19 @@ test "images are found with their sizes, and other files are listed" {
   expect found.keys() == ["m"]
   expect found.get("m")?.images == Map.of_pairs([("1", Image { file: "M/1.bin", bytes: 3 })])
   expect others == ["M/2.bin", "index.html"]
+}
+
+test "lost+found isn't read" {
+  Fs.files["mirror/lost+found/1.bin"] = "abc"
+  (found, others) = scan()
+  expect found.is_empty() and others.is_empty()
+}
+
+test "a folder that can't be read is refused, since a link in it may lead to an image" {
+  Fs.files["mirror/m/1.bin"] = "abc"
+  Fs.files["mirror/n/1.bin"] = "de"
+  Fs.denied = ["mirror/n"]
+  expect scan() fails io.Error { reason: :denied, .. }
 }
 
 test "two images of one version are refused" {
@@ -49,6 +72,13 @@ test "a link is an image too, and the file that it leads to knows of it" {
     Image { file: "n/2.bin", bytes: 2 },
   ]
   expect others == ["n/3.bin", "stable"]
+}
+
+test "a link leads to its file under every name that the file has" {
+  Fs.files["mirror/m/1.bin"] = "abc"
+  file_details.make_hard_link("mirror/m/1.bin", "mirror/m/2.bin")
+  file_details.make_symlink("m/1.bin", "mirror/stable")
+  expect scan().0.get("m")?.images.values().map(image => image.links) == [["stable"], ["stable"]]
 }
 
 test "a link that could hide images is refused" {

@@ -41,6 +41,7 @@ test "an inventory that can't be trusted is refused" {
   expect inventory("") fails :no_column("router")
   expect inventory("router,model,target\nGurb,m,2") fails :no_column("version")
   expect inventory("{header}Gurb,m,1,2,\nVic,,1,2,") fails :blank_cell(3, "model")
+  expect inventory("{header} ,m,1,2,") fails :blank_cell(2, "router")
   expect inventory("{header}Gurb,m,1,,") fails :blank_cell(2, "target")
   expect inventory("{header}Gurb,m,1,2,baixa") fails :bad_status(2, "baixa")
   expect inventory("{header}Gurb,m,1") fails :not_csv(_)
@@ -54,7 +55,19 @@ test "upgrades are kept apart by model, and a repeated one counts once" {
   ])
 }
 
+test "every cell of an upgrade is compared without its spaces or case" {
+  row = "{each("m", " M\u{a0}")},{each("1a", " 1A\u{a0}")},{each("2b", " 2B\u{a0}")}"
+  expect upgrade_table("Model, FROM ,To\n{row}")
+    == Map.of_pairs([("m", Model { upgrades: examples.upgrades("1a>2b") })])
+}
+
+test "cells may be separated by commas, semicolons, tabs or bars" {
+  text = "router,model,version,target\nGurb,m,1a,2a".replace(",", each(",", ";", "\t", "|"))
+  expect inventory(text) == only_router("1a")
+}
+
 test "an upgrade needs all three of its cells" {
+  expect upgrade_table("model,from,to\n,1,2") fails :blank_cell(2, "model")
   expect upgrade_table("model,from,to\nm,,2") fails :blank_cell(2, "from")
   expect upgrade_table("model,from\nm,1") fails :no_column("to")
 }
