@@ -21,6 +21,11 @@ pub fn Problem.message(self) -> Text {
   }
 }
 
+// A row of a table, with the names of its columns.
+data Row { line: Size, names: [Text], cells: [Text] } where names.size == cells.size
+
+fn Row.get(self, column: Str) -> Str? { @cells[try @names.find_where(name => name == column)] }
+
 // Adds the routers that are in service.
 pub fn add_inventory(edit models: Models, text: Str) {
   var has_rows = false
@@ -49,7 +54,7 @@ pub fn add_upgrades(edit models: Models, text: Str) {
   })
 }
 
-fn is_in_service(row: csv.Reader) -> Bool {
+fn is_in_service(row: Row) -> Bool {
   status = row.get("status") else return true
   match canonical(status) {
     "" | "active" => true
@@ -58,34 +63,63 @@ fn is_in_service(row: csv.Reader) -> Bool {
   }
 }
 
-fn installed_version(row: csv.Reader) -> Version? {
+fn installed_version(row: Row) -> Version? {
   version = canonical(cell(row, "version"))
   if version is "" | "?" | "unknown" { none } else { version }
 }
 
-fn cell(row: csv.Reader, column: Str) -> Text {
+fn cell(row: Row, column: Str) -> Text {
   unicode.trim(row.get(column) else panic("each_row checked the columns"))
 }
 
-fn filled_cell(row: csv.Reader, column: Str) -> Text {
+fn filled_cell(row: Row, column: Str) -> Text {
   text = cell(row, column)
   if text.is_empty() { fail Problem.blank_cell(row.line, column) }
   text
 }
 
-// A spreadsheet that's set to Catalan separates cells with semicolons, so the separator is guessed.
-fn each_row(text: Str, columns: [Str], handle: fn(csv.Reader) fails Problem) {
+// Passes on each row below the header, apart from blank ones. The library's `named_reader` won't
+// do, since it refuses a blank row that's short, and takes one at the top for the header.
+fn each_row(text: Str, columns: [Str], handle: fn(Row) fails Problem) {
   {
-    var reader = csv.named_reader(text, csv.guess_separator(text))
-    reader.rename_columns(name => canonical(name))
+    var reader = csv.reader(text, separator_of(text))
+    names = if next_filled_row(edit reader) { column_names(reader) } else { List<Text>() }
     for column in columns {
-      if not reader.names.has(column) { fail Problem.no_column(column) }
+      if not names.has(column) { fail Problem.no_column(column) }
     }
 
-    while reader.next() {
-      if not reader.row.all(text_in_cell => text_in_cell.is_blank()) { handle(reader) }
+    while next_filled_row(edit reader) {
+      if reader.row.size != names.size {
+        fail csv.ParseError { line: reader.line, kind: :wrong_cell_count }
+      }
+
+      handle(Row { line: reader.line, names, cells: reader.row })
     }
   } catch csv.ParseError(e) {
     fail Problem.not_csv(e)
   }
+}
+
+// A spreadsheet that's set to Catalan separates cells with semicolons, so the separator is guessed.
+// A blank line would mislead the guess.
+fn separator_of(text: Str) -> csv.Separator {
+  csv.guess_separator(text.lines().filter(line => not line.is_blank()).join("\n"))
+}
+
+fn next_filled_row(edit reader: csv.Reader) -> Bool {
+  while reader.next() {
+    if not reader.row.all(text => text.is_blank()) { return true }
+  }
+
+  false
+}
+
+fn column_names(header: csv.Reader) -> List<Text> {
+  names = header.row.map(name => canonical(name))
+  headed = names.filter(name => not name.is_empty())
+  if Set.of(headed).size < headed.size {
+    fail csv.ParseError { line: header.line, kind: :duplicate_column }
+  }
+
+  names
 }

@@ -28,6 +28,13 @@ test "an inventory is read however a spreadsheet wrote it" {
   expect inventory(text) == only_router("1a")
 }
 
+test "a blank row is ignored, wherever it is and however many cells it has" {
+  blank = each("", "  ", "\u{a0}", ";", "; ;;;", ";;;;;;;")
+  var lines: List<Text> = ["router;model;version;target;notes", "Gurb;m;1a;2a;teulada, nord"]
+  lines.insert(each(0..=2), blank)
+  expect inventory(lines.join("\n")) == only_router("1a")
+}
+
 test "a version can be left unknown" {
   expect inventory("{header}Gurb,m,{each("", " ", "?", "Unknown")},2a,") == only_router(none)
 }
