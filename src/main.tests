@@ -116,6 +116,14 @@ test "input that's missing or wrong is refused" with scenarios {
     write_file("upgrades.csv", "model,from,to\nwdr,1,")
     expect run_command(inputs) == refusal(`upgrades.csv: line 2: "to" is blank`)
 
+    write_file("upgrades.csv", "model,from,to\nwdr,1")
+    expect run_command(inputs)
+      == refusal("upgrades.csv: a row has a different number of cells than the header, on line 2")
+
+    write_file("upgrades.csv", "model,from,to\nwdr,\",3\nwdr,\",4")
+    expect run_command(inputs)
+      == refusal("upgrades.csv: line 2: a quote isn't closed until a later row")
+
     write_file("mirror/wdr/1.img", "again")
     expect run_command(inputs) == refusal("wdr/1.bin and wdr/1.img are images of the same version")
   })

@@ -10,6 +10,7 @@ pub type Problem =
   | no_rows
   | blank_cell(line: Size, column: Text)
   | bad_status(line: Size, status: Text)
+  | rows_in_quotes(line: Size)
 
 pub fn Problem.message(self) -> Text {
   match self {
@@ -18,6 +19,7 @@ pub fn Problem.message(self) -> Text {
     :no_rows => "it lists no routers, so every image would leave"
     :blank_cell(line, column) => "line {line}: \"{column}\" is blank"
     :bad_status(line, status) => "line {line}: the status is \"{status}\", not active or retired"
+    :rows_in_quotes(line) => "line {line}: a quote isn't closed until a later row"
   }
 }
 
@@ -82,13 +84,19 @@ fn filled_cell(row: Row, column: Str) -> Text {
 // do, since it refuses a blank row that's short, and takes one at the top for the header.
 fn each_row(text: Str, columns: [Str], handle: fn(Row) fails Problem) {
   {
-    var reader = csv.reader(text, separator_of(text))
-    names = if next_filled_row(edit reader) { column_names(reader) } else { List<Text>() }
+    separator = separator_of(text)
+    var reader = csv.reader(text, separator)
+    names = if next_filled_row(edit reader, separator) {
+      column_names(reader)
+    } else {
+      List<Text>()
+    }
+
     for column in columns {
       if not names.has(column) { fail Problem.no_column(column) }
     }
 
-    while next_filled_row(edit reader) {
+    while next_filled_row(edit reader, separator) {
       if reader.row.size != names.size {
         fail csv.ParseError { line: reader.line, kind: :wrong_cell_count }
       }
@@ -106,12 +114,23 @@ fn separator_of(text: Str) -> csv.Separator {
   csv.guess_separator(text.lines().filter(line => not line.is_blank()).join("\n"))
 }
 
-fn next_filled_row(edit reader: csv.Reader) -> Bool {
+fn next_filled_row(edit reader: csv.Reader, separator: csv.Separator) -> Bool {
   while reader.next() {
-    if not reader.row.all(text => text.is_blank()) { return true }
+    if reader.row.all(text => text.is_blank()) { continue }
+    if hides_rows(reader.row, separator) { fail Problem.rows_in_quotes(reader.line) }
+    return true
   }
 
   false
+}
+
+// Two stray quotes in one column, such as ditto marks, make a single cell of all that's between
+// them. That's valid CSV, but unlike a long note, its first and last lines are both whole rows.
+fn hides_rows(cells: [Text], separator: csv.Separator) -> Bool {
+  if not cells.any(text => text.has('\n')) { return false }
+  joined = cells.join("{Char(separator)}")
+  lines = joined.split('\n').list()
+  [lines[0], lines[lines.size - 1]].all(line => line.split(separator).count() >= cells.size)
 }
 
 fn column_names(header: csv.Reader) -> List<Text> {

@@ -79,6 +79,31 @@ test "an upgrade needs all three of its cells" {
   expect upgrade_table("model,from\nm,1") fails :no_column("to")
 }
 
+// CSV reads all that's between two quotes as one cell, so Vic's images would leave with no warning.
+test "two stray quotes can't hide a row in a cell" {
+  (opening, closing) = each((`"`, `"`), (`"nord`, `dish of 20"`))
+  between = each("", "\n", ",,\n", "Tona,m,1,3,\n")
+  rows = "Gurb,m,1,3,{opening}\n{between}Vic,m,2,3,{closing}"
+  expect inventory("router,model,version,target,notes\n{rows}") fails :rows_in_quotes(2)
+  expect upgrade_table("model,from,to\nm,1,2\nm,\",3\nm,\",4") fails :rows_in_quotes(3)
+}
+
+test "two stray quotes can't hide a row in the header" {
+  expect inventory(
+    "router,model,version,target,\"\nVic,m,2,3,\"\nGurb,m,1,3,"
+  ) fails :rows_in_quotes(1)
+}
+
+test "a note may still run over several lines" {
+  text = "router,model,version,target,notes\nGurb,m,1a,2a,\"teulada, nord\nclaus: a, b, c, d, e\nf, g, h, i\""
+  expect inventory(text) == only_router("1a")
+}
+
+test "a note may end with a line break" {
+  expect inventory("router,model,version,target,notes\nGurb,m,1a,2a,\"nord\n\"")
+    == only_router("1a")
+}
+
 test "a damaged inventory is refused or loses no row" (position: u8, new_byte: u8) {
   var bytes = copy "{header}Gurb,m,1,2,active\nVic,m,?,2,\n".bytes
   bytes[Int(position) % bytes.size] = new_byte
