@@ -10,6 +10,9 @@
   blank. The program never guesses which version is the newest.
 - **What should sharing save?** The server is short of room, so it saves bytes, even where that
   gives a router more upgrades to take.
+- **Do uploads run during a prune?** The spec doesn't say. Rule 5 covers one that takes the mirror's
+  lock. One that doesn't is lost if it replaces a leaving image just as the copied original is
+  removed, since no system checks and removes a file in one step.
 
 ## Rules that must always hold
 1. A router that could reach its target version before pruning still can afterward.
@@ -39,4 +42,5 @@
 - If cold storage already has an identical file, the mirror's is just removed. If it has a different
   one, that image stays in the mirror. One image that can't move doesn't stop the others.
 - `--move-to` makes its own plan from the files as they are then, and prints it before anything moves.
+- An image that changes while it's compared with its copy stays in the mirror.
 - A run waits while another is moving images out of the same mirror.

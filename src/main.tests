@@ -1,4 +1,5 @@
 // These tests run the real main on a simulated machine.
+import sim
 import server/scenarios {
   CommandResult, check_concurrent, read_file, run_command, start_command, write_file,
 }
@@ -217,4 +218,42 @@ test "whatever fails, no image is lost, and another run finishes the job" with s
     scenarios.power_loss()
     expect images_in("mirror") == staying and images_in("cold") == leaving
   })
+}
+
+data Upload { replaced_the_original: Bool, survived: Bool }
+
+// Uploads a new wdr/0.bin while a run is paused before that file operation, if it has so many.
+fn upload_before(operation: Int, cold_disk: ColdDisk, build: Str) -> Upload? {
+  var upload: Upload? = none
+  with_mirror(cold_disk, () => {
+    (_, was_there) = sim.pause_at_file_operation(
+      operation,
+      1m,
+      () => run_command(pruning),
+      _ => {
+        is_there = read_file("mirror/wdr/0.bin") is not none
+        write_file("mirror/wdr/0.bin", build)
+        is_there
+      },
+    )
+
+    survived = ["mirror", "cold"].any(folder => read_file("{folder}/wdr/0.bin") == build)
+    upload = was_there.map(replaced_the_original => Upload { replaced_the_original, survived })
+  })
+
+  upload
+}
+
+// No system can check a file and remove it in one step, so an upload that doesn't take the mirror's
+// lock is lost if it lands between the two. That's before one of the removal's own two operations.
+test "an image that's uploaded during its move survives, up to the removal itself" with scenarios {
+  (cold_disk, build) = (each(ColdDisk.all), each("a longer build", "wdr/0.BIN", "short"))
+  var uploads = List<Upload>()
+  while upload_before(uploads.size + 1, cold_disk, build) is some(upload) { uploads.push(upload) }
+
+  removal =
+    uploads.find_last_where(upload => upload.replaced_the_original) else panic("it was there")
+  for at, upload in uploads {
+    expect upload.survived or (cold_disk == :separate and removal - 1 <= at <= removal)
+  }
 }

@@ -60,6 +60,16 @@ rm cold/wdr3600/14.07.bin
 expect_exit 1 "$PROGRAM" mirror routers.csv upgrades.csv --move-to cold
 expect_text err 'another file of that name'
 
+# A run waits for an upload that holds the mirror's lock, as README.md advises.
+if command -v flock > /dev/null; then
+  rm cold/wdr3600/14.07.bin
+  flock mirror sh -c ': > locked; sleep 1; echo uploaded > mirror/wdr3600/14.07.bin' &
+  until [ -e locked ]; do sleep 0.1; done
+  expect_exit 0 "$PROGRAM" mirror routers.csv upgrades.csv --move-to cold
+  wait
+  expect_text cold/wdr3600/14.07.bin uploaded
+fi
+
 expect_exit 2 "$PROGRAM" missing routers.csv upgrades.csv
 expect_text err 'no such file or folder'
 
