@@ -49,6 +49,16 @@ pub fn Mover.carry_out(self, plan: Plan, edit outcome: Outcome) {
   claim before Mover.move_image(_, image) { plan.lets_go(image) }
   claim never uses files except [Mover.move_image]
 
+  // Every image that the plan lets go is tried, and ends up listed as moved or as failed.
+  claim every version, image in plan.model.images {
+    plan.kept.has(version) or Mover.move_image(_, image) called
+  }
+
+  claim every Mover.move_image(_, image) returned _ { outcome.moved.has(image) }
+  claim every Mover.move_image(_, image) failed _ {
+    outcome.failed.any(failed => failed.image == image)
+  }
+
   for image in plan.leaving() {
     @move_image(image) catch e {
       reason = match e {
@@ -77,11 +87,25 @@ pub fn Mover.sync_earlier_moves(self) {
 }
 
 fn Mover.move_image(self, image: Image) {
-  claim before io.Folder.rename_new(_, from, to, _, _) { from == image.file and to == image.file }
+  // An image goes from the mirror to the same path in cold storage, by a call that replaces
+  // nothing.
+  claim before io.Folder.rename_new(folder, from, to, durable, into) {
+    folder.name == @mirror.name
+      and into is some(other)
+      and other.name == @cold.name
+      and from == image.file
+      and to == image.file
+      and durable
+  }
 
-  // An original is only removed once its copy has been compared with it, and synced.
-  claim before io.Folder.remove(_, file, _) {
-    file == image.file and Mover.secure_copy(_, file) returned _
+  // Only an original is ever removed, and only once its copy is secure.
+  claim before io.Folder.remove(folder, file, _) {
+    folder.name == @mirror.name and file == image.file and Mover.secure_copy(_, file) returned _
+  }
+
+  // An image that's said to have moved has left the mirror.
+  claim if succeeds {
+    io.Folder.rename_new returned _ or io.Folder.remove returned _
   }
 
   claim never uses files except [
@@ -108,8 +132,21 @@ fn Mover.move_image(self, image: Image) {
 
 // Fails unless cold storage has a copy of the file that would outlast the original and a power cut.
 fn Mover.secure_copy(self, file: Str) {
+  claim never uses files except [files.read, io.Folder.sync]
+
+  // The original was compared with its copy.
   claim if succeeds {
-    have_same_bytes returned true and io.Folder.sync(_, file) returned _
+    any have_same_bytes(original, duplicate) returned true {
+      was_opened(@mirror, file, original) and was_opened(@cold, file, duplicate)
+    }
+  }
+
+  // The copy's bytes and its name were synced.
+  claim if succeeds {
+    (any io.Folder.sync(folder, path) returned _ { folder.name == @cold.name and path == file })
+      and any io.Folder.sync(folder, path) returned _ {
+        folder.name == @cold.name and path == folder_of(file)
+      }
   }
 
   // If one folder is mounted in both places, then the "copy" is the original.
@@ -127,10 +164,37 @@ fn Mover.secure_copy(self, file: Str) {
   if @mirror.stat(file) != before { fail @mirror.error(file, :changed) }
 }
 
+spec fn was_opened(folder: io.Folder, file: Str, opened: io.File) -> Bool {
+  any io.Folder.open(parent, path) returned found {
+    parent.name == folder.name and path == file and found.name == opened.name
+  }
+}
+
 fn have_same_bytes(first: io.File, second: io.File) -> Bool {
+  claim never uses files except [files.read]
+
+  // The answer is right if neither file changes meanwhile.
+  claim every first_bytes: List<u8> {
+    every second_bytes: List<u8> {
+      if succeeds and io.holds(first.name, first_bytes) and io.holds(second.name, second_bytes) {
+        result == (first_bytes == second_bytes)
+      }
+    }
+  }
+
   size = first.size()
   if second.size() != size { return false }
   for at in 0..size by chunk_bytes {
+    invariant every first_bytes: List<u8> {
+      every second_bytes: List<u8> {
+        if io.holds(first.name, first_bytes) and io.holds(second.name, second_bytes) {
+          first_bytes.size == size
+            and second_bytes.size == size
+            and every i in 0..min(at, size) { first_bytes[i] == second_bytes[i] }
+        }
+      }
+    }
+
     length = min(chunk_bytes, size - at)
     chunk = first.read_exact(at, length) else fail first.error(:changed)
     if second.read_exact(at, length) != chunk { return false }
