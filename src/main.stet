@@ -47,6 +47,20 @@ fn read_table(file: cli.File, add: fn(Str) fails tables.Problem) {
 fn show_plans(options: Options) -> Map<Text, Plan> {
   claim never uses files except [files.read]
 
+  // An input that can't be read is never taken for an empty one, which would let images go.
+  claim before plans.make(_, _) {
+    mirror.add_images returned _
+      and tables.add_inventory returned _
+      and tables.add_upgrades returned _
+  }
+
+  // The plans that it returns are the ones that it printed, in full.
+  claim if succeeds {
+    any report.preview(shown, _) returned text {
+      identical(shown, result) and io.write_stdout(text) returned _
+    }
+  }
+
   var found: Models = Map()
   others = mirror.add_images(edit found, options.mirror.path()) catch e {
     fail Failure.bad_input(match e {
@@ -81,6 +95,26 @@ fn preview(options: Options) {
 
 fn prune(options: Options, cold: Path) {
   // The mover locks the mirror, so it has to be opened before the plans are made.
+  claim before show_plans(_) { Mover.open returned _ and show_plans never called }
+
+  // Only a plan that was printed is carried out.
+  claim before Mover.carry_out(_, plan, _) {
+    any show_plans(_) returned shown {
+      any _, each_plan in shown { identical(each_plan, plan) }
+    }
+  }
+
+  // It only succeeds if every plan was carried out, and no move failed.
+  claim if succeeds {
+    any show_plans(_) returned shown {
+      every _, plan in shown {
+        any Mover.carry_out(_, done, _) returned _ { identical(done, plan) }
+      }
+    }
+  }
+
+  claim if succeeds { cold_storage.Mover.move_image never failed }
+
   mover = Mover.open(options.mirror.path(), cold) catch e {
     fail Failure.bad_input(match e {
       cold_storage.Problem(problem) => problem.message()
@@ -91,7 +125,15 @@ fn prune(options: Options, cold: Path) {
   mover.sync_earlier_moves() catch e { fail Failure.not_moved(e.unquoted()) }
 
   var outcome = cold_storage.Outcome {}
-  for _, plan in show_plans(options) { mover.carry_out(plan, edit outcome) }
+  all_plans = show_plans(options)
+  for _, plan in all_plans {
+    invariant every name, earlier in all_plans {
+      _rest.has(name) or any Mover.carry_out(_, done, _) returned _ { identical(done, earlier) }
+    }
+
+    mover.carry_out(plan, edit outcome)
+  }
+
   for failed in outcome.failed { _ = report_error(1, "{failed.image.file}: {failed.reason}") }
 
   print("Moved to cold storage: {report.total(outcome.moved)}.\n")
