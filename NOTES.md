@@ -26,6 +26,8 @@
 ## Other rules
 - A route needs an image of every version after the installed one, including the target.
 - An image that no router needs leaves, even the newest, or the last one of its model.
+- A router gets a warning if its version is unknown, and otherwise one for having no route and one
+  for having no recovery image. A model with no images gets a single warning that names its routers.
 - Models, versions and column names are compared without the spaces around them or ASCII case.
 - Tables are UTF-8, and may be separated by commas, semicolons, tabs or bars. Other columns and
   blank rows are ignored. Two routers with the same name both count.

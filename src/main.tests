@@ -107,6 +107,18 @@ test "a preview warns of routers that the mirror already fails" with scenarios {
   })
 }
 
+test "a router that's stranded and has no recovery image gets both warnings" with scenarios {
+  with_mirror(() => {
+    write_file("routers.csv", "router,model,version,target\nVic,wdr,2,50")
+    expect run_command(inputs).stdout.contains("""
+      Warnings
+        wdr: Vic already can't get from 2 to 50
+        wdr: Vic runs 2, and the mirror has no image to recover it with
+
+      """)
+  })
+}
+
 test "input that's missing or wrong is refused" with scenarios {
   with_mirror(() => {
     expect run_command("x routers.csv upgrades.csv") == refusal("x: no such file or folder")

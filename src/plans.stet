@@ -98,6 +98,8 @@ pub fn role(router: Router, outlook: Outlook, version: Version) -> Role? {
     some(:target) => outlook is :routed(_) and version == router.target
     some(:unknown_version) => outlook is :unknown_version
     none => router.installed != version
+      and outlook is not :unknown_version
+      and not (outlook is :routed(route) and route.has(version))
   }
 
   if outlook is :unknown_version { return :unknown_version }
