@@ -1,8 +1,11 @@
 // These tests run the real main on a simulated machine.
+import random
 import sim
 import server/scenarios {
   CommandResult, check_concurrent, read_file, run_command, start_command, write_file,
 }
+import ./audit
+import ./networks { Network }
 
 const inputs = "mirror routers.csv upgrades.csv"
 const pruning = "mirror routers.csv upgrades.csv --move-to cold"
@@ -268,4 +271,46 @@ test "an image that's uploaded during its move survives, up to the removal itsel
   for at, upload in uploads {
     expect upload.survived or (cold_disk == :separate and removal - 1 <= at <= removal)
   }
+}
+
+// What follows takes networks that are drawn at random from their files to the end of a run.
+
+// Every file on the machine but the symbolic links.
+fn all_files() -> Map<Text, List<u8>> { scenarios.main_host().edit_disk(disk => disk.files) }
+
+fn with_network(seed: Int, scene: fn(Network)) {
+  var rng = random.new(seed)
+  network = networks.draw(edit rng)
+  scenarios.run(main, autostart: false, () => {
+    network.write(edit rng)
+    write_file("cold/README", "")
+    if rng.chance(0.5) { scenarios.main_host().edit_disk(disk => disk.mount("cold")) }
+    scene(network)
+  })
+}
+
+test "on any network, just the images printed as leaving move, and the rules hold" (seed: u32)
+    with scenarios {
+  with_network(seed, network => {
+    var expected = all_files()
+    preview = run_command(inputs)
+    expect preview.exit_code == 0 and preview.stderr == ""
+    expect all_files() == expected
+
+    leavers = network.images.filter(image => preview.stdout.contains("  leave  {image.path()} ("))
+    for image in leavers {
+      expected["cold/{image.path()}"] =
+        expected.swap_remove("mirror/{image.path()}") else panic("a link is leaving")
+    }
+
+    total =
+      "{leavers.size.with_noun("image", "images")}, {leavers.sum(image => image.contents.size)} B"
+    expect run_command(pruning)
+      == CommandResult { stdout: "{preview.stdout}Moved to cold storage: {total}.\n" }
+    expect all_files() == expected
+
+    survivors = network.images.filter(image => image.is_in_mirror())
+    expect audit.is_safe(network, survivors) and not audit.has_spare(network, survivors)
+    expect run_command(pruning).exit_code == 0 and all_files() == expected
+  })
 }
