@@ -303,14 +303,51 @@ test "on any network, just the images printed as leaving move, and the rules hol
         expected.swap_remove("mirror/{image.path()}") else panic("a link is leaving")
     }
 
-    total =
-      "{leavers.size.with_noun("image", "images")}, {leavers.sum(image => image.contents.size)} B"
-    expect run_command(pruning)
-      == CommandResult { stdout: "{preview.stdout}Moved to cold storage: {total}.\n" }
+    expect run_command(pruning) == CommandResult {
+      stdout: "{preview.stdout}Moved to cold storage: {audit.total(leavers)}.\n",
+    }
+
     expect all_files() == expected
 
     survivors = network.images.filter(image => image.is_in_mirror())
     expect audit.is_safe(network, survivors) and not audit.has_spare(network, survivors)
     expect run_command(pruning).exit_code == 0 and all_files() == expected
   })
+}
+
+test "on any network, the preview is true and leaves nothing out" (seed: u32) with scenarios {
+  with_network(seed, network => audit.check_preview(network, run_command(inputs).stdout))
+}
+
+// The two tests above would show little if the networks were dull.
+test "the drawn networks bring out every kind of line in a preview" with scenarios {
+  var previews = ""
+  for seed in 0..40 {
+    with_network(seed, network => {
+      preview = run_command(inputs).stdout
+      audit.check_preview(network, preview)
+      previews += preview
+    })
+  }
+
+  for words in [
+    "  leave  ",
+    "installed on",
+    "stepping stone for",
+    "target of",
+    "protected by",
+    "linked as",
+    "links never move",
+    "Not images",
+    "has an unknown version",
+    "in neither the mirror",
+    "already can't get",
+    "no image to recover",
+    "no images of this model",
+  ] {
+    expect previews.count(words) >= 3
+  }
+
+  expect previews.lines().count(line => line.count(" > ") >= 3) >= 10
+  expect previews.lines().count(line => line.contains("stone for") and line.contains(", ")) >= 10
 }
