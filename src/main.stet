@@ -97,6 +97,9 @@ fn prune(options: Options, cold: Path) {
   // The mover locks the mirror, so it has to be opened before the plans are made.
   claim before show_plans(_) { Mover.open returned _ and show_plans never called }
 
+  // A run never builds on an earlier move that a power cut could still undo.
+  claim before show_plans(_) { Mover.sync_earlier_moves returned _ }
+
   // Only a plan that was printed is carried out.
   claim before Mover.carry_out(_, plan, _) {
     any show_plans(_) returned shown {

@@ -1,4 +1,5 @@
 // These tests run the real main on a simulated machine.
+import file_details
 import random
 import sim
 import server/scenarios {
@@ -86,6 +87,9 @@ fn images_in(folder: Str) -> List<Text> {
   images.filter(image => read_file("{folder}/{image}") == image)
 }
 
+// Every file on the machine but the symbolic links.
+fn all_files() -> Map<Text, List<u8>> { scenarios.main_host().edit_disk(disk => disk.files) }
+
 fn refusal(message: Str) -> CommandResult {
   CommandResult { exit_code: 2, stderr: "stepstone: {message}\n" }
 }
@@ -142,6 +146,42 @@ test "input that's missing or wrong is refused" with scenarios {
 
     write_file("mirror/wdr/1.img", "again")
     expect run_command(inputs) == refusal("wdr/1.bin and wdr/1.img are images of the same version")
+  })
+}
+
+test "nothing moves if an input is refused" with scenarios {
+  with_mirror(() => {
+    (file, contents) = each(
+      ("routers.csv", concat(["router,model,version,target\n"])),
+      ("routers.csv", concat([inventory, "\nOlost,wdr,3,5,baixa"])),
+      ("routers.csv", concat([inventory, "\nOlost,wdr,3", [0xe0], ",5,"])),  // It's in Latin-1.
+      ("upgrades.csv", concat([upgrades, "\nwdr,5"])),
+      ("mirror/wdr/1.img", concat(["again"])),
+    )
+
+    write_file(file, contents)
+    before = all_files()
+    refused = run_command(pruning)
+    expect refused.exit_code == 2 and refused.stdout == "" and all_files() == before
+  })
+}
+
+test "the mirror and cold storage can each be a whole disk, with a lost+found" with scenarios {
+  with_mirror(:separate, () => {
+    for folder in ["mirror", "cold"] {
+      write_file("{folder}/lost+found/1.bin", "orphan")
+      scenarios.main_host().run_function(() => file_details.chmod("./{folder}/lost+found", 0))
+    }
+
+    expect run_command(pruning).exit_code == 0
+    expect images_in("mirror") == staying and images_in("cold") == leaving
+  })
+}
+
+test "sizes are in powers of a thousand" with scenarios {
+  with_mirror(() => {
+    write_file("mirror/old/1.bin", "x".repeat(1500))
+    expect run_command(inputs).stdout.contains("leave  old/1.bin (1.5 kB)")
   })
 }
 
@@ -220,7 +260,11 @@ test "if cold storage is full, the images stay in the mirror" with scenarios {
 }
 
 test "whatever fails, no image is lost, and another run finishes the job" with scenarios {
+  set_time_limit(120s)
   with_mirror(each(ColdDisk.all), () => {
+    // On NFS, a rename that mustn't replace a file takes two steps.
+    is_nfs = each(false, true)
+    scenarios.main_host().edit_disk(disk => { disk.supports_new_renames = not is_nfs })
     exit_code = simulate(() => run_command(pruning).exit_code)
     if each(true, false) { scenarios.power_loss() }
     in_mirror = images_in("mirror")
@@ -274,9 +318,6 @@ test "an image that's uploaded during its move survives, up to the removal itsel
 }
 
 // What follows takes networks that are drawn at random from their files to the end of a run.
-
-// Every file on the machine but the symbolic links.
-fn all_files() -> Map<Text, List<u8>> { scenarios.main_host().edit_disk(disk => disk.files) }
 
 fn with_network(seed: Int, scene: fn(Network)) {
   var rng = random.new(seed)

@@ -35,6 +35,15 @@ test "a blank row is ignored, wherever it is and however many cells it has" {
   expect inventory(lines.join("\n")) == only_router("1a")
 }
 
+test "commas in the notes below a blank row aren't taken for the separator" {
+  rows = "Gurb;m;1;2;peers: a, b, c, d, e, f\n".repeat(3)
+  expect inventory("router;model;version;target;notes\n  \n{rows}").get("m")?.routers.size == 3
+}
+
+test "columns with no name are ignored" {
+  expect inventory("router,,model,version,target,\nGurb,x,m,1a,2a,y") == only_router("1a")
+}
+
 test "a version can be left unknown" {
   expect inventory("{header}Gurb,m,{each("", " ", "?", "Unknown")},2a,") == only_router(none)
 }
@@ -52,6 +61,7 @@ test "an inventory that can't be trusted is refused" {
   expect inventory("{header}Gurb,m,1,,") fails :blank_cell(2, "target")
   expect inventory("{header}Gurb,m,1,2,baixa") fails :bad_status(2, "baixa")
   expect inventory("{header}Gurb,m,1") fails :not_csv(_)
+  expect inventory("{header}Gurb,m,1,2,,") fails :not_csv(_)
   expect inventory("router,model,version,Version,target\nGurb,m,1,2,3") fails :not_csv(_)
 }
 
