@@ -59,3 +59,20 @@ test "a file that differs by one byte isn't a copy, whichever chunk that's in" {
   expect move(Mover.open("mirror", "cold")) fails Problem.name_taken
   expect io.exists("mirror/m/1.bin")
 }
+
+test "an upload that has stalled stays in the mirror, and moves once it's whole" {
+  io.make_folders("mirror/m")
+  io.make_folders("cold")
+  if each(true, false) { Fs.mount("cold") }
+  mover = Mover.open("mirror", "cold")
+  {
+    upload = io.open_to_write("mirror/m/1.bin")
+    upload.add("a")
+    expect move(mover) fails _
+    upload.add("bc")
+  }
+
+  expect io.read_text("mirror/m/1.bin") == "abc" and not io.exists("cold/m/1.bin")
+  move(mover)
+  expect io.read_text("cold/m/1.bin") == "abc"
+}

@@ -51,6 +51,15 @@ if other_disk=$(mktemp -d /dev/shm/cold.XXXXXX); then
   expect_exit 0 "$PROGRAM" mirror routers.csv upgrades.csv --move-to "$other_disk"
   cmp original "$other_disk/wdr3600/14.07.bin"
   [ ! -e mirror/wdr3600/14.07.bin ]
+
+  # An upload stalls for the whole of a run, and then goes on.
+  {
+    echo first half
+    expect_exit 1 "$PROGRAM" mirror routers.csv upgrades.csv --move-to "$other_disk" >&2
+    echo second half
+  } > mirror/wdr3600/24.10.bin
+  expect_exit 0 "$PROGRAM" mirror routers.csv upgrades.csv --move-to "$other_disk"
+  expect_text "$other_disk/wdr3600/24.10.bin" 'second half'
 fi
 
 # Two files that differ only in their last bytes aren't copies.
