@@ -103,6 +103,10 @@ fn Mover.move_image(self, image: Image) {
     folder.name == @mirror.name and file == image.file and Mover.secure_copy(_, file) returned _
   }
 
+  // No image leaves, by either way, while it's known that someone is still writing it.
+  claim before io.Folder.rename_new(folder, file, _, _, _) { had_no_writer(folder, file) }
+  claim before io.Folder.remove(folder, file, _) { had_no_writer(folder, file) }
+
   // An image that's said to have moved has left the mirror.
   claim if succeeds {
     io.Folder.rename_new returned _ or io.Folder.remove returned _
@@ -149,6 +153,9 @@ fn Mover.secure_copy(self, file: Str) {
       }
   }
 
+  // An upload may have begun since the move did.
+  claim if succeeds { had_no_writer(@mirror, file) }
+
   // If one folder is mounted in both places, then the "copy" is the original.
   folder = folder_of(file)
   if @mirror.stat(folder) is some(here)
@@ -167,6 +174,13 @@ fn Mover.secure_copy(self, file: Str) {
 spec fn was_opened(folder: io.Folder, file: Str, opened: io.File) -> Bool {
   any io.Folder.open(parent, path) returned found {
     parent.name == folder.name and path == file and found.name == opened.name
+  }
+}
+
+// The system answers none if it can't tell.
+spec fn had_no_writer(folder: io.Folder, file: Str) -> Bool {
+  any io.Folder.is_open_for_writing(parent, path) returned is_open {
+    parent.name == folder.name and path == file and is_open != true
   }
 }
 

@@ -1,5 +1,7 @@
 // These tests run the real main on a simulated machine.
+import file_changes
 import file_details
+import io
 import random
 import sim
 import server/scenarios {
@@ -281,34 +283,53 @@ test "whatever fails, no image is lost, and another run finishes the job" with s
 
 data Upload { replaced_the_original: Bool, survived: Bool }
 
-// Uploads a new wdr/0.bin while a run is paused before that file operation, if it has so many.
-fn upload_before(operation: Int, cold_disk: ColdDisk, build: Str) -> Upload? {
+// A stalled upload opens and empties its file, as `cp` does, but only writes it once the run is
+// over.
+type Pace = at_once | stalled
+
+// Starts to upload wdr/0.bin while a run is paused before that file operation, if it has so many.
+fn upload_before(operation: Int, cold_disk: ColdDisk, pace: Pace, build: Str) -> Upload? {
   var upload: Upload? = none
   with_mirror(cold_disk, () => {
-    (_, was_there) = sim.pause_at_file_operation(
+    (_, started) = sim.pause_at_file_operation(
       operation,
       1m,
       () => run_command(pruning),
       _ => {
         is_there = read_file("mirror/wdr/0.bin") is not none
-        write_file("mirror/wdr/0.bin", build)
-        is_there
+        (is_there, start_upload(pace, build))
       },
     )
 
+    (replaced_the_original, unfinished) = started else return
+    if unfinished is some(file) { scenarios.main_host().run_function(() => file.add(build)) }
+
     survived = ["mirror", "cold"].any(folder => read_file("{folder}/wdr/0.bin") == build)
-    upload = was_there.map(replaced_the_original => Upload { replaced_the_original, survived })
+    upload = Upload { replaced_the_original, survived }
   })
 
   upload
+}
+
+// Returns the open file, if it has still to be written.
+fn start_upload(pace: Pace, build: Str) -> io.File? {
+  if pace == :stalled {
+    return scenarios.main_host().run_function(() => file_changes.create("mirror/wdr/0.bin"))
+  }
+
+  write_file("mirror/wdr/0.bin", build)
+  none
 }
 
 // No system can check a file and remove it in one step, so an upload that doesn't take the mirror's
 // lock is lost if it lands between the two. That's before one of the removal's own two operations.
 test "an image that's uploaded during its move survives, up to the removal itself" with scenarios {
   (cold_disk, build) = (each(ColdDisk.all), each("a longer build", "wdr/0.BIN", "short"))
+  pace = each(Pace.all)
   var uploads = List<Upload>()
-  while upload_before(uploads.size + 1, cold_disk, build) is some(upload) { uploads.push(upload) }
+  while upload_before(uploads.size + 1, cold_disk, pace, build) is some(upload) {
+    uploads.push(upload)
+  }
 
   removal =
     uploads.find_last_where(upload => upload.replaced_the_original) else panic("it was there")
