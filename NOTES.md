@@ -44,5 +44,6 @@
 - If cold storage already has an identical file, the mirror's is just removed. If it has a different
   one, that image stays in the mirror. One image that can't move doesn't stop the others.
 - `--move-to` makes its own plan from the files as they are then, and prints it before anything moves.
-- An image that changes while it's compared with its copy stays in the mirror.
+- An image that's known to be open for writing, or that changes while it's compared with its copy,
+  stays in the mirror and counts as one that couldn't be moved.
 - A run waits while another is moving images out of the same mirror.

@@ -7,12 +7,13 @@ import ./plans { Plan }
 
 const chunk_bytes = 1 << 20
 
-pub type Problem = overlaps_mirror | name_taken
+pub type Problem = overlaps_mirror | name_taken | being_written
 
 pub fn Problem.message(self) -> Text {
   match self {
     :overlaps_mirror => "cold storage and the mirror have to be separate folders"
     :name_taken => "cold storage has another file of that name"
+    :being_written => "it's still being written"
   }
 }
 
@@ -121,6 +122,9 @@ fn Mover.move_image(self, image: Image) {
     io.Folder.remove,
   ]
 
+  // A copy of half an upload would take the name that the whole image needs.
+  if @mirror.is_open_for_writing(image.file) == true { fail Problem.being_written }
+
   @cold.make_folders(folder_of(image.file))
   @mirror.rename_new(image.file, image.file, into: @cold) catch e {
     // If the name is taken, it may be by the copy that an interrupted run made.
@@ -168,6 +172,9 @@ fn Mover.secure_copy(self, file: Str) {
   if not have_same_bytes(@mirror.open(file), @cold.open(file)) { fail Problem.name_taken }
   @cold.sync(file)
   @cold.sync(folder)
+
+  // In this order, an upload can't slip past by ending between the two checks.
+  if @mirror.is_open_for_writing(file) == true { fail Problem.being_written }
   if @mirror.stat(file) != before { fail @mirror.error(file, :changed) }
 }
 

@@ -68,7 +68,7 @@ test "an upload that has stalled stays in the mirror, and moves once it's whole"
   {
     upload = io.open_to_write("mirror/m/1.bin")
     upload.add("a")
-    expect move(mover) fails _
+    expect move(mover) fails Problem.being_written
     upload.add("bc")
   }
 
