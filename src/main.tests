@@ -168,6 +168,19 @@ test "nothing moves if an input is refused" with scenarios {
   })
 }
 
+test "stray quotes can't hide a router, even if a line with a quote isn't a whole row"
+    with scenarios {
+  with_mirror(() => {
+    rows =
+      each("Gurb,wdr,5,5,\"\nVic,wdr,1,5,\",Pau", "Gurb,wdr,5,5,,\"Pau\nVic,wdr,1,5,,\no Anna\"")
+
+    write_file("routers.csv", "router,model,version,target,notes,keys\n{rows}")
+    expect run_command(pruning)
+      == refusal("routers.csv: line 2: a quote isn't closed until a later row")
+    expect images_in("mirror") == images
+  })
+}
+
 test "the mirror and cold storage can each be a whole disk, with a lost+found" with scenarios {
   with_mirror(:separate, () => {
     for folder in ["mirror", "cold"] {
