@@ -104,6 +104,66 @@ test "two stray quotes can't hide a row in the header" {
   ) fails :rows_in_quotes(1)
 }
 
+// What's been found before the tables are read, if the mirror has just the model m.
+fn mirror_of_m() -> Models { Map.of_pairs([("m", Model {})]) }
+
+// Writes out a table, with one more column at `notes_at`, and each row but the header cut short by
+// the number of cells in `missing`.
+fn ragged_table(lines: [Str], notes_at: Int, missing: [Int]) -> Text {
+  var text = ""
+  for i, line in lines {
+    var cells = line.split(',').list()
+    cells.insert(notes_at, "notes")
+    if i > 0 { cells.truncate(cells.size - missing[i - 1]) }
+    text.add("{cells.join(",")}\n")
+  }
+
+  text
+}
+
+fn with_two_quotes_anywhere(text: Str, check: fn(Str)) {
+  for opening in 0..=text.size {
+    for closing in opening..=text.size {
+      check("{text[..opening]}\"{text[opening..closing]}\"{text[closing..]}")
+    }
+  }
+}
+
+test "wherever two quotes land, an inventory is refused or loses no router" {
+  lines: List<Str> = [
+    "router,model,version,target,status",
+    "A,m,1,3,",
+    each("B,m,2,3,retired", "B,gone,2,3,retired"),
+    "C,m,2,3,",
+  ]
+  whole = ragged_table(lines, each(0..=4), [each(0, 1), 0, 0])
+  with_two_quotes_anywhere(whole, text => {
+    var found = mirror_of_m()
+    add_inventory(edit found, text) catch _ { return }
+    expect found.values().sum(model => model.routers.size) == 2
+  })
+}
+
+test "wherever two quotes land, an upgrade table is refused or loses no upgrade" {
+  whole = ragged_table(["model,from,to,by", "m,1,2,", "m,2,3,"], each(0..=3), [each(0, 1), 0])
+  with_two_quotes_anywhere(whole, text => {
+    var found = mirror_of_m()
+    add_upgrades(edit found, text) catch _ { return }
+    expect found.get("m")?.upgrades == examples.upgrades("1>2 2>3")
+  })
+}
+
+test "a note of several lines can be in any column, and may mention a model" {
+  var names = "router,model,version,target".split(',').list()
+  var cells = "Gurb,m,1a,2a".split(',').list()
+  at = each(0..=4)
+  names.insert(at, "notes")
+  cells.insert(at, "\"teulada, nord\nm\nclaus: a, b, c, d, e\nPau\"")
+  var found = mirror_of_m()
+  add_inventory(edit found, "{names.join(",")}\n{cells.join(",")}")
+  expect found == only_router("1a")
+}
+
 test "a note may still run over several lines" {
   text = "router,model,version,target,notes\nGurb,m,1a,2a,\"teulada, nord\nclaus: a, b, c, d, e\nf, g, h, i\""
   expect inventory(text) == only_router("1a")
