@@ -32,8 +32,9 @@
 - Tables are UTF-8, and may be separated by commas, semicolons, tabs or bars. Other columns and
   blank rows are ignored. Two routers with the same name both count.
 - A row that can't be understood stops the run, and so does an inventory with no rows.
-- A quoted cell may run over several lines, but if the first and the last both look like whole rows,
-  the run stops. Two stray quotes, such as ditto marks, would otherwise hide a router.
+- A quoted cell may run over several lines, but the run stops if the first and the last both look
+  like rows, or if an extra line has enough cells for a row and one of them is a known model. Two
+  stray quotes, such as ditto marks, would otherwise hide a router.
 - Two image files for one version of a model stop the run.
 - An empty file isn't an image, and nor is one whose name or folder begins with a dot. Checksum and
   signature files stay where they are, as do folders that end up empty. `lost+found` isn't read.

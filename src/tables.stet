@@ -28,10 +28,11 @@ data Row { line: Size, names: [Text], cells: [Text] } where names.size == cells.
 
 fn Row.get(self, column: Str) -> Str? { @cells[try @names.find_where(name => name == column)] }
 
-// Adds the routers that are in service.
+// Adds the routers that are in service. Add the mirror's images first, as for `add_upgrades`, since
+// their models help to tell a row from a line of a note.
 pub fn add_inventory(edit models: Models, text: Str) {
   var has_rows = false
-  each_row(text, ["router", "model", "version", "target"], row => {
+  each_row(text, ["router", "model", "version", "target"], Set.of(models.keys()), row => {
     has_rows = true
     if not is_in_service(row) { return }
 
@@ -48,7 +49,7 @@ pub fn add_inventory(edit models: Models, text: Str) {
 }
 
 pub fn add_upgrades(edit models: Models, text: Str) {
-  each_row(text, ["model", "from", "to"], row => {
+  each_row(text, ["model", "from", "to"], Set.of(models.keys()), row => {
     from = canonical(filled_cell(row, "from"))
     to = canonical(filled_cell(row, "to"))
     edit model = models.get_or_insert(canonical(filled_cell(row, "model")), Model {})
@@ -82,21 +83,22 @@ fn filled_cell(row: Row, column: Str) -> Text {
 
 // Passes on each row below the header, apart from blank ones. The library's `named_reader` won't
 // do, since it refuses a blank row that's short, and takes one at the top for the header.
-fn each_row(text: Str, columns: [Str], handle: fn(Row) fails Problem) {
+fn each_row(text: Str, columns: [Str], known_models: Set<Text>, handle: fn(Row) fails Problem) {
   {
     separator = separator_of(text)
     var reader = csv.reader(text, separator)
-    names = if next_filled_row(edit reader, separator) {
-      column_names(reader)
-    } else {
-      List<Text>()
-    }
+    names = if next_filled_row(edit reader) { column_names(reader) } else { List<Text>() }
 
     for column in columns {
       if not names.has(column) { fail Problem.no_column(column) }
     }
 
-    while next_filled_row(edit reader, separator) {
+    model_at = names.find("model") else panic("both tables need a model")
+    shape = RowShape { separator, least_cells: columns.size, model_at, known_models }
+    if shape.hides_rows(reader.row) { fail Problem.rows_in_quotes(reader.line) }
+
+    while next_filled_row(edit reader) {
+      if shape.hides_rows(reader.row) { fail Problem.rows_in_quotes(reader.line) }
       if reader.row.size != names.size {
         fail csv.ParseError { line: reader.line, kind: :wrong_cell_count }
       }
@@ -114,23 +116,39 @@ fn separator_of(text: Str) -> csv.Separator {
   csv.guess_separator(text.lines().filter(line => not line.is_blank()).join("\n"))
 }
 
-fn next_filled_row(edit reader: csv.Reader, separator: csv.Separator) -> Bool {
+fn next_filled_row(edit reader: csv.Reader) -> Bool {
   while reader.next() {
-    if reader.row.all(text => text.is_blank()) { continue }
-    if hides_rows(reader.row, separator) { fail Problem.rows_in_quotes(reader.line) }
-    return true
+    if not reader.row.all(text => text.is_blank()) { return true }
   }
 
   false
 }
 
-// Two stray quotes in one column, such as ditto marks, make a single cell of all that's between
-// them. That's valid CSV, but unlike a long note, its first and last lines are both whole rows.
-fn hides_rows(cells: [Text], separator: csv.Separator) -> Bool {
+// What a row of some table looks like. `least_cells` counts the columns that the table has to have.
+data RowShape {
+  separator: csv.Separator,
+  least_cells: Size,
+  model_at: Size,
+  known_models: Set<Text>,
+}
+
+// Two stray quotes, such as ditto marks, make a single cell of all that's between them. That's
+// valid CSV, as a note of several lines is, so the two are told apart by how the lines read alone.
+fn RowShape.hides_rows(self, cells: [Text]) -> Bool {
   if not cells.any(text => text.has('\n')) { return false }
-  joined = cells.join("{Char(separator)}")
-  lines = joined.split('\n').list()
-  [lines[0], lines[lines.size - 1]].all(line => line.split(separator).count() >= cells.size)
+  joined = cells.join("{Char(@separator)}")
+  lines = joined.split('\n').map(line => line.split(@separator).list())
+
+  // It begins as one row, and ends as another.
+  if lines[0].size >= @least_cells and lines[lines.size - 1].size >= cells.size { return true }
+
+  // Or some line, besides the one that the row's own model is on, is a row for a known model.
+  own_line = cells.first_items(@model_at).sum(text => text.count("\n"))
+  any i in 0..lines.size {
+    i != own_line
+      and lines[i].size >= @least_cells
+      and lines[i].any(text => @known_models.has(canonical(text)))
+  }
 }
 
 fn column_names(header: csv.Reader) -> List<Text> {
