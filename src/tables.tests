@@ -40,6 +40,15 @@ test "commas in the notes below a blank row aren't taken for the separator" {
   expect inventory("router;model;version;target;notes\n  \n{rows}").get("m")?.routers.size == 3
 }
 
+test "commas in a heading or in a long note aren't taken for the separator" {
+  (heading, note) = each(
+    ("notes (lloc, claus, contacte, telèfon, horari, altres)", "nord, teulada"),
+    ("\"notes\"", "\"nord\na, b\nc, d\ne, f\n\""),
+  )
+  expect inventory("router;model;version;target;{heading}\nGurb;m;1a;2a;{note}")
+    == only_router("1a")
+}
+
 test "columns with no name are ignored" {
   expect inventory("router,,model,version,target,\nGurb,x,m,1a,2a,y") == only_router("1a")
 }
