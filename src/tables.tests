@@ -1,3 +1,4 @@
+import random
 import ./examples
 
 const header = "router,model,version,target,status\n"
@@ -47,6 +48,23 @@ test "commas in a heading or in a long note aren't taken for the separator" {
   )
   expect inventory("router;model;version;target;{heading}\nGurb;m;1a;2a;{note}")
     == only_router("1a")
+}
+
+test "a table that's written properly is read, whatever other separators its notes hold" (
+  seed: u32,
+) {
+  var rng = random.new(seed)
+  separator = each(",", ";", "\t", "|")
+  pieces = ["a", " ", "\"", "\n", ",", ";", "\t", "|"].filter(piece => piece != separator)
+  count = 1 + rng.below(3)
+  var text = ""
+  for row in ["router,model,version,target,"] + List.filled(count, "Gurb,m,1a,2a,") {
+    note = List.filled_by(rng.below(40), _ => pieces[rng.below(pieces.size)]).join("")
+    text.add("{row.replace(",", separator)}\"{note.replace(`"`, `""`)}\"\n")
+  }
+
+  expect inventory(text).get("m")?.routers
+    == List.filled(count, Router { name: "Gurb", installed: "1a", target: "2a" })
 }
 
 test "columns with no name are ignored" {
