@@ -85,7 +85,7 @@ fn filled_cell(row: Row, column: Str) -> Text {
 // do, since it refuses a blank row that's short, and takes one at the top for the header.
 fn each_row(text: Str, columns: [Str], known_models: Set<Text>, handle: fn(Row) fails Problem) {
   {
-    separator = separator_of(text)
+    separator = separator_of(text, columns)
     var reader = csv.reader(text, separator)
     names = if next_filled_row(edit reader) { column_names(reader) } else { List<Text>() }
 
@@ -110,10 +110,19 @@ fn each_row(text: Str, columns: [Str], known_models: Set<Text>, handle: fn(Row) 
   }
 }
 
-// A spreadsheet that's set to Catalan separates cells with semicolons, so the separator is guessed.
-// A blank line would mislead the guess.
-fn separator_of(text: Str) -> csv.Separator {
-  csv.guess_separator(text.lines().filter(line => not line.is_blank()).join("\n"))
+// A spreadsheet that's set to Catalan separates cells with semicolons. Notes may hold any of the
+// separators, so the right one is the one that finds the most of `columns` in the header.
+fn separator_of(text: Str, columns: [Str]) -> csv.Separator {
+  separators: List<csv.Separator> = [',', ';', '\t', '|']
+  separators.max_by(separator => count_columns(text, separator, columns))
+    else panic("there are four separators")
+}
+
+// A header with quotes is only valid CSV with its own separator, and has no columns with any other.
+fn count_columns(text: Str, separator: csv.Separator, columns: [Str]) -> Int {
+  var reader = csv.reader(text, separator)
+  has_header = next_filled_row(edit reader) catch _ { false }
+  if has_header { reader.row.count(name => columns.has(canonical(name))) } else { 0 }
 }
 
 fn next_filled_row(edit reader: csv.Reader) -> Bool {
