@@ -181,6 +181,21 @@ test "stray quotes can't hide a router, even if a line with a quote isn't a whol
   })
 }
 
+test "a model that reads the same as its folder finds its images" with scenarios {
+  with_mirror(() => {
+    (folder, model) = each(
+      ("loco", "loco\u{200b}"),  // It's pasted from a web page, as is the next.
+      ("loco m5", "loco\u{a0}m5"),
+      ("estacio\u{301}", "estació"),  // The folder was made on a Mac.
+    )
+
+    write_file("mirror/{folder}/1.bin", "recovery")
+    write_file("routers.csv", "router,model,version,target\nGurb,{model},1,1")
+    expect run_command(pruning).exit_code == 0
+    expect read_file("mirror/{folder}/1.bin") == "recovery"
+  })
+}
+
 test "the mirror and cold storage can each be a whole disk, with a lost+found" with scenarios {
   with_mirror(:separate, () => {
     for folder in ["mirror", "cold"] {
