@@ -92,6 +92,12 @@ test "an inventory that can't be trusted is refused" {
   expect inventory("router,model,version,Version,target\nGurb,m,1,2,3") fails :not_csv(_)
 }
 
+test "a cell or a row with nothing to see in it is blank" {
+  nothing = each("\u{200b}", " \u{200e} ")
+  expect inventory("{header}Gurb,{nothing},1a,2a,") fails :blank_cell(2, "model")
+  expect inventory("{header}{nothing}\nGurb,m,1a,2a,") == only_router("1a")
+}
+
 test "upgrades are kept apart by model, and a repeated one counts once" {
   expect upgrade_table("model,from,to\nm,1,2\nn,2,3\nM,1,3A\nm,1,2") == Map.of_pairs([
     ("m", Model { upgrades: examples.upgrades("1>2 1>3a") }),
