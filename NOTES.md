@@ -28,7 +28,8 @@
 - An image that no router needs leaves, even the newest, or the last one of its model.
 - A router gets a warning if its version is unknown, and otherwise one for having no route and one
   for having no recovery image. A model with no images gets a single warning that names its routers.
-- Models, versions and column names are compared without the spaces around them or ASCII case.
+- Models, versions and column names are compared without case, invisible characters or the spaces
+  around them. Any run of spaces inside one is a single space. Accents count, however they're stored.
 - Tables are UTF-8, and may be separated by commas, semicolons, tabs or bars. Other columns and
   blank rows are ignored. Two routers with the same name both count.
 - A row that can't be understood stops the run, and so does an inventory with no rows.

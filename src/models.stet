@@ -24,6 +24,10 @@ pub data Model { images: Images = Map(), upgrades: Upgrades = Map(), routers: Li
 // Every model that's named anywhere, by its name.
 pub type Models = Map<Text, Model>
 
-// The spelling by which models and versions are compared. Several people type them, in folders and
-// in spreadsheets, and a stray capital or space mustn't part a router from its images.
-pub fn canonical(name: Str) -> Text { unicode.trim(name).lower_ascii() }
+// The spelling by which models and versions are compared. Several people type or paste them, in
+// folders and in spreadsheets, and a stray capital, space or invisible character mustn't part a
+// router from its images.
+pub fn canonical(name: Str) -> Text {
+  visible = unicode.split_where(name, c => unicode.is_default_ignorable(c)).join("")
+  unicode.name_key(unicode.words(visible).join(" "))
+}

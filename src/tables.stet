@@ -77,9 +77,11 @@ fn cell(row: Row, column: Str) -> Text {
 
 fn filled_cell(row: Row, column: Str) -> Text {
   text = cell(row, column)
-  if text.is_empty() { fail Problem.blank_cell(row.line, column) }
+  if looks_blank(text) { fail Problem.blank_cell(row.line, column) }
   text
 }
+
+fn looks_blank(text: Str) -> Bool { canonical(text).is_empty() }
 
 // Passes on each row below the header, apart from blank ones. The library's `named_reader` won't
 // do, since it refuses a blank row that's short, and takes one at the top for the header.
@@ -127,7 +129,7 @@ fn count_columns(text: Str, separator: csv.Separator, columns: [Str]) -> Int {
 
 fn next_filled_row(edit reader: csv.Reader) -> Bool {
   while reader.next() {
-    if not reader.row.all(text => text.is_blank()) { return true }
+    if not reader.row.all(text => looks_blank(text)) { return true }
   }
 
   false
