@@ -45,6 +45,8 @@
 - Cold storage can't be inside the mirror or contain it, and is never created.
 - If cold storage already has an identical file, the mirror's is just removed. If it has a different
   one, that image stays in the mirror. One image that can't move doesn't stop the others.
+- If a model's folder in cold storage can't be read or synced, nothing moves and the exit code is 1,
+  since an interrupted run's moves into it may not be on the disk yet.
 - `--move-to` makes its own plan from the files as they are then, and prints it before anything moves.
 - An image that's known to be open for writing, or that changes while it's compared with its copy,
   stays in the mirror and counts as one that couldn't be moved.

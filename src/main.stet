@@ -107,15 +107,15 @@ fn prune(options: Options, cold: Path) {
     }
   }
 
-  // It only succeeds if every plan was carried out, and no move failed.
-  claim if succeeds {
-    any show_plans(_) returned shown {
-      every _, plan in shown {
-        any Mover.carry_out(_, done, _) returned _ { identical(done, plan) }
-      }
+  // Every plan that was printed is carried out, even after a move has failed.
+  claim after show_plans(_) returned shown {
+    every _, plan in shown {
+      any Mover.carry_out(_, done, _) returned _ { identical(done, plan) }
     }
   }
 
+  // It only succeeds if the plans were printed, and no move failed.
+  claim if succeeds { show_plans returned _ }
   claim if succeeds { cold_storage.Mover.move_image never failed }
 
   mover = Mover.open(options.mirror.path(), cold) catch e {

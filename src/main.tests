@@ -252,6 +252,25 @@ test "a different file in cold storage is never replaced, and the rest still mov
   })
 }
 
+test "whichever image can't move, all the others do" with scenarios {
+  with_mirror(each(ColdDisk.all), () => {
+    stuck = each(leaving)
+    write_file("cold/{stuck}", "another file")
+    expect run_command(pruning).exit_code == 1
+    expect images_in("cold") == leaving.filter(image => image != stuck)
+  })
+}
+
+test "nothing moves if an earlier run's folder in cold storage can't be synced" with scenarios {
+  with_mirror(() => {
+    write_file("cold/old/0.bin", "old/0.bin")
+    scenarios.main_host().run_function(() => file_details.chmod("cold/old", 0))
+    expect run_command(pruning)
+      == CommandResult { exit_code: 1, stderr: "stepstone: cold/old: access is denied\n" }
+    expect images_in("mirror") == images
+  })
+}
+
 test "cold storage has to exist, apart from the mirror" with scenarios {
   with_mirror(() => {
     expect run_command("{inputs} --move-to x") == refusal("x: no such file or folder")
