@@ -43,22 +43,15 @@ fn read_table(file: cli.File, add: fn(Str) fails tables.Problem) {
   }
 }
 
-// Plans every model, and prints the plans.
-fn show_plans(options: Options) -> Map<Text, Plan> {
-  claim never uses files except [files.read]
+// `others` has the mirror's files that aren't images.
+data Inputs { models: Models, others: List<Text> }
 
+fn read_inputs(options: Options) -> Inputs {
   // An input that can't be read is never taken for an empty one, which would let images go.
-  claim before plans.make(_, _) {
+  claim if succeeds {
     mirror.add_images returned _
       and tables.add_inventory returned _
       and tables.add_upgrades returned _
-  }
-
-  // The plans that it returns are the ones that it printed, in full.
-  claim if succeeds {
-    any report.preview(shown, _) returned text {
-      identical(shown, result) and io.write_stdout(text) returned _
-    }
   }
 
   var found: Models = Map()
@@ -71,10 +64,32 @@ fn show_plans(options: Options) -> Map<Text, Plan> {
 
   read_table(options.inventory, text => tables.add_inventory(edit found, text))
   read_table(options.upgrades, text => tables.add_upgrades(edit found, text))
+  Inputs { models: found, others }
+}
 
+// Plans every model, and prints the plans.
+fn show_plans(options: Options) -> Map<Text, Plan> {
+  claim never uses files except [files.read]
+  claim before plans.make(_, _) { read_inputs returned _ }
+
+  // A plan's rules are about its own model, so that has to be the one that was read, in full.
+  claim if succeeds {
+    any read_inputs(_) returned inputs {
+      every name, plan in result { inputs.models.get(name) == plan.model }
+    }
+  }
+
+  // The plans that it returns are the ones that it printed, in full.
+  claim if succeeds {
+    any report.preview(shown, _) returned text {
+      identical(shown, result) and io.write_stdout(text) returned _
+    }
+  }
+
+  inputs = read_inputs(options)
   var all_plans = Map<Text, Plan>()
-  for name, model in found { all_plans[name] = plans.make(model) }
-  print(report.preview(all_plans, others))
+  for name, model in inputs.models { all_plans[name] = plans.make(model) }
+  print(report.preview(all_plans, inputs.others))
   all_plans
 }
 
