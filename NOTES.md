@@ -1,18 +1,28 @@
 # Notes
 
 ## Open questions about the spec
+- **Should images be checked before routes rely on them?** Any file that isn't empty counts as good.
+  A cut-off upload is small, so it's *preferred* as a stepping stone, and a good one may leave in its
+  place. The alternative is to demand a checksum for each image, which the spec doesn't provide.
+- **Should `--move-to` stop if the mirror has no images of a router's model?** It warns and goes on,
+  so if the model is misspelled or `?`, that router's real images leave. Stopping would prevent that,
+  but would also block a network that has routers which this mirror doesn't serve.
 - **What is an unknown version?** One that's blank, `?` or `unknown`, and also one that neither the
   mirror nor the upgrade table names for that model, since it may be a typing mistake. The second
   half is the safer reading, and keeps more images.
 - **What stays for a router that already can't reach its target?** The spec only promises its
-  installed image, so that's all that it keeps, with a warning. Its target image may leave.
+  installed image, so that's all that it keeps, with a warning. Its target image may leave. That
+  also happens if its target is mistyped, its upgrades are missing from the table, or a stepping stone
+  has an ending that isn't listed, such as .chk. The alternative is to protect its whole model.
 - **Where does a router's target come from?** From its row in the inventory, where it can't be
   blank. The program never guesses which version is the newest.
 - **What should sharing save?** The server is short of room, so it saves bytes, even where that
-  gives a router more upgrades to take.
+  gives a router more upgrades to take. Each hard link counts at its file's full size, in routes and
+  in totals, so a mirror that uses them may gain less room than it could, and than the report says.
 - **Do uploads run during a prune?** The spec doesn't say. Rule 5 covers one that takes the mirror's
-  lock. One that doesn't is lost if it replaces a leaving image just as the copied original is
-  removed, since no system checks and removes a file in one step.
+  lock. One that doesn't can still be lost, in the two ways that README.md ends with. If uploads can't
+  take the lock, a run could skip recent files, and rename each original aside before its last check.
+  That would delay some moves, and a killed run would leave hidden files to be recovered.
 
 ## Rules that must always hold
 1. A router that could reach its target version before pruning still can afterward.
@@ -41,7 +51,7 @@
   signature files stay where they are, as do folders that end up empty. `lost+found` isn't read.
 - A symbolic link never moves, and nor does the image that it leads to. A link that's named like an
   image counts as one, at the size of its file. A link to a folder, or out of the mirror, stops the run.
-- Hard links are one file, so a symbolic link to one of its names keeps them all.
+- A symbolic link to a file that has several hard links keeps them all.
 - Cold storage can't be inside the mirror or contain it, and is never created.
 - If cold storage already has an identical file, the mirror's is just removed. If it has a different
   one, that image stays in the mirror. One image that can't move doesn't stop the others.
@@ -50,4 +60,5 @@
 - `--move-to` makes its own plan from the files as they are then, and prints it before anything moves.
 - An image that's known to be open for writing, or that changes while it's compared with its copy,
   stays in the mirror and counts as one that couldn't be moved.
-- A run waits while another is moving images out of the same mirror.
+- A run waits while another is moving images out of the same mirror. `--move-to` also waits for a
+  preview that's still printing, as into a pager.

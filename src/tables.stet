@@ -1,5 +1,6 @@
 // Reads the device inventory and the table of permitted upgrades, which are both CSV files.
 // A row that can't be understood is never skipped, since some router may depend on it.
+// Read the mirror first, because its models help to tell a row from a line of a note.
 import csv
 import unicode
 import ./models { Model, Models, Router, Version, canonical }
@@ -28,8 +29,7 @@ data Row { line: Size, names: [Text], cells: [Text] } where names.size == cells.
 
 fn Row.get(self, column: Str) -> Str? { @cells[try @names.find_where(name => name == column)] }
 
-// Adds the routers that are in service. Add the mirror's images first, as for `add_upgrades`, since
-// their models help to tell a row from a line of a note.
+// Adds the routers that are in service.
 pub fn add_inventory(edit models: Models, text: Str) {
   var has_rows = false
   each_row(text, ["router", "model", "version", "target"], Set.of(models.keys()), row => {
