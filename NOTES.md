@@ -7,22 +7,10 @@
 - **Should `--move-to` stop if the mirror has no images of a router's model?** It warns and goes on,
   so if the model is misspelled or `?`, that router's real images leave. Stopping would prevent that,
   but would also block a network that has routers which this mirror doesn't serve.
-- **What is an unknown version?** One that's blank, `?` or `unknown`, and also one that neither the
-  mirror nor the upgrade table names for that model, since it may be a typing mistake. The second
-  half is the safer reading, and keeps more images.
 - **What stays for a router that already can't reach its target?** The spec only promises its
   installed image, so that's all that it keeps, with a warning. Its target image may leave. That
   also happens if its target is mistyped, its upgrades are missing from the table, or a stepping stone
   has an ending that isn't listed, such as .chk. The alternative is to protect its whole model.
-- **Where does a router's target come from?** From its row in the inventory, where it can't be
-  blank. The program never guesses which version is the newest.
-- **What should sharing save?** The server is short of room, so it saves bytes, even where that
-  gives a router more upgrades to take. Each hard link counts at its file's full size, in routes and
-  in totals, so a mirror that uses them may gain less room than it could, and than the report says.
-- **Do uploads run during a prune?** The spec doesn't say. Rule 5 covers one that takes the mirror's
-  lock. One that doesn't can still be lost, in the two ways that README.md ends with. If uploads can't
-  take the lock, a run could skip recent files, and rename each original aside before its last check.
-  That would delay some moves, and a killed run would leave hidden files to be recovered.
 
 ## Rules that must always hold
 1. A router that could reach its target version before pruning still can afterward.
@@ -30,10 +18,15 @@
 3. A router with an unknown version protects all the images for its model.
 4. Every image that stays has a named reason, and none stays that no router or link depends on.
 5. No image is ever lost: whatever fails, it's whole in the mirror or in cold storage, and nothing
-   in cold storage is overwritten.
+   in cold storage is overwritten. Uploads must take the mirror's lock for this to cover them.
 6. A preview changes nothing.
 
 ## Other rules
+- A version is unknown if it's blank, `?` or `unknown`, or if neither the mirror nor the upgrade
+  table names it for that model.
+- Each router's row gives its target, which can't be blank. The newest version is never guessed.
+- Sharing saves bytes, even where that gives a router more upgrades to take. Each hard link counts
+  at its file's full size, in routes and in totals.
 - A route needs an image of every version after the installed one, including the target.
 - An image that no router needs leaves, even the newest, or the last one of its model.
 - A router gets a warning if its version is unknown, and otherwise one for having no route and one
