@@ -385,6 +385,114 @@ test "an image that's uploaded during its move survives, up to the removal itsel
   }
 }
 
+// What follows makes mistakes in the tables and the files of one model.
+
+// There are two ways from 15.05 to 23.05, and 19.07 is the smaller stepping stone.
+fn with_wdr3600(routers: Str, scene: fn()) {
+  scenarios.run(main, autostart: false, () => {
+    write_file("routers.csv", "router,model,version,target,status\n{routers}\n")
+    write_file(
+      "upgrades.csv",
+      """
+        model,from,to
+        wdr3600,15.05,18.06
+        wdr3600,15.05,19.07
+        wdr3600,18.06,23.05
+        wdr3600,19.07,23.05
+        """,
+    )
+    write_file("mirror/wdr3600/15.05.bin", "a".repeat(10))
+    write_file("mirror/wdr3600/18.06.bin", "b".repeat(30))
+    write_file("mirror/wdr3600/19.07.bin", "c".repeat(20))
+    write_file("mirror/wdr3600/23.05.bin", "d".repeat(40))
+    write_file("cold/README", "")
+    scene()
+  })
+}
+
+test "a mistyped target protects its model, and other models are still pruned" with scenarios {
+  routers = """
+    Gurb,wdr3600,15.05,23.5,
+    Vic,wdr3600,19.07,23.5,
+    Tona,apu2,22.03,22.03,
+    Seva,apu2,21.02,99,retired
+    """
+
+  with_wdr3600(routers, () => {
+    write_file("mirror/apu2/21.02.img.gz", "eeeee")
+    write_file("mirror/apu2/22.03.img.gz", "fffffff")
+    stdout = """
+      apu2
+        leave  apu2/21.02.img.gz (5 B)
+        keep   apu2/22.03.img.gz (7 B)
+                 installed on Tona
+
+      wdr3600
+        keep   wdr3600/15.05.bin (10 B)
+                 installed on Gurb
+                 protected by the missing route of Vic
+        keep   wdr3600/18.06.bin (30 B)
+                 protected by the missing route of Gurb, Vic
+        keep   wdr3600/19.07.bin (20 B)
+                 installed on Vic
+                 protected by the missing route of Gurb
+        keep   wdr3600/23.05.bin (40 B)
+                 protected by the missing route of Gurb, Vic
+
+      Warnings
+        wdr3600: Gurb already can't get from 15.05 to 23.5
+        wdr3600: Vic already can't get from 19.07 to 23.5
+
+      Staying: 5 images, 107 B. Leaving: 1 image, 5 B.
+      Moved to cold storage: 1 image, 5 B.
+
+      """
+
+    expect run_command(pruning) == CommandResult { stdout }
+  })
+}
+
+test "a missing stepping stone protects its model, and other routes are shown" with scenarios {
+  with_wdr3600("Gurb,wdr3600,14.07,23.05,\nVic,wdr3600,19.07,23.05,", () => {
+    write_file(
+      "upgrades.csv",
+      "model,from,to\nwdr3600,14.07,17.01\nwdr3600,17.01,23.05\nwdr3600,19.07,23.05\n",
+    )
+
+    stdout = """
+      wdr3600
+        keep   wdr3600/15.05.bin (10 B)
+                 protected by the missing route of Gurb
+        keep   wdr3600/18.06.bin (30 B)
+                 protected by the missing route of Gurb
+        keep   wdr3600/19.07.bin (20 B)
+                 installed on Vic
+                 protected by the missing route of Gurb
+        keep   wdr3600/23.05.bin (40 B)
+                 target of Vic
+                 protected by the missing route of Gurb
+        route  19.07 > 23.05 for Vic
+
+      Warnings
+        wdr3600: Gurb already can't get from 14.07 to 23.05
+        wdr3600: Gurb runs 14.07, and the mirror has no image to recover it with
+
+      Staying: 4 images, 100 B. Leaving: 0 images, 0 B.
+
+      """
+
+    expect run_command(inputs) == CommandResult { stdout }
+  })
+}
+
+test "an empty upgrade table frees nothing until the target is what's installed" with scenarios {
+  (target, moved) = each(("23.05", "0 images, 0 B"), ("15.05", "3 images, 90 B"))
+  with_wdr3600("Gurb,wdr3600,15.05,{target},", () => {
+    write_file("upgrades.csv", "model,from,to\n")
+    expect run_command(pruning).stdout.ends_with("Moved to cold storage: {moved}.\n")
+  })
+}
+
 // What follows takes networks that are drawn at random from their files to the end of a run.
 
 fn with_network(seed: Int, scene: fn(Network)) {
