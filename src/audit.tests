@@ -31,16 +31,18 @@ fn reaches_target(network: Network, router: Router, images: [Image]) -> Bool {
   reached.has(router.target)
 }
 
-// Whether a mirror with just these images keeps the spec's three promises, and breaks no link.
+// Whether a mirror with just these images keeps all that each router is promised, and breaks no
+// link.
 pub fn is_safe(network: Network, kept: [Image]) -> Bool {
   gone = network.images.filter(image => not kept.has(image))
   network.links.all(link => not gone.has(link.image) and not gone.has(link.leads_to))
     and network.routers.all(router => {
-      version =
-        known_version(network, router) else return gone.all(image => image.model != router.model)
-      not has_image(gone, router.model, version)
-        and (reaches_target(network, router, kept)
-          or not reaches_target(network, router, network.images))
+      if known_version(network, router) is some(version)
+          and reaches_target(network, router, network.images) {
+        not has_image(gone, router.model, version) and reaches_target(network, router, kept)
+      } else {
+        gone.all(image => image.model != router.model)
+      }
     })
 }
 
@@ -162,6 +164,10 @@ fn reasons(network: Network, routes: Routes, image: Image) -> List<Text> {
 fn reason_for(network: Network, routes: Routes, router: Router, version: Text) -> Text? {
   installed = known_version(network, router) else return "protected by the unknown version of"
   if version == installed { return "installed on" }
+  if not reaches_target(network, router, network.images) {
+    return "protected by the missing route of"
+  }
+
   if not (try routes.get(router.name)).has(version) { return none }
   if version == router.target { "target of" } else { "stepping stone for" }
 }

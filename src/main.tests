@@ -552,7 +552,8 @@ test "the drawn networks bring out every kind of line in a preview" with scenari
     "installed on",
     "stepping stone for",
     "target of",
-    "protected by",
+    "protected by the unknown version",
+    "protected by the missing route",
     "linked as",
     "links never move",
     "Not images",

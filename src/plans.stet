@@ -38,6 +38,13 @@ pub type Plan {
     }
   }
 
+  // So does one that can't reach its target, since the tables don't show which images it needs.
+  claim every router in @model.routers {
+    if not can_upgrade(@model, router, @model.images) {
+      every version, _ in @model.images { @kept.has(version) }
+    }
+  }
+
   // Moving an image mustn't break a link, through which another model may get its own image.
   claim every version, image in @model.images {
     if not image.links.is_empty() { @kept.has(version) }

@@ -82,9 +82,10 @@ fn is_safe(network: Model, images: [Version]) -> Bool {
   mirror = network.images.keys()
   named = mirror + network.upgrades.keys() + network.upgrades.values().flat_map(choices => choices)
   network.routers.all(router => {
-    if router.installed is some(version) and named.has(version) {
-      (images.has(version) or not mirror.has(version))
-        and (reaches(network, router, images) or not reaches(network, router, mirror))
+    if router.installed is some(version)
+        and named.has(version)
+        and reaches(network, router, mirror) {
+      (images.has(version) or not mirror.has(version)) and reaches(network, router, images)
     } else {
       images.size == mirror.size
     }
@@ -116,6 +117,13 @@ fn check_against_every_subset(network: Model) {
   }
 }
 
+// One router with no route protects every image, which would leave the search untested.
+fn check_with_and_without_protection(network: Model) {
+  check_against_every_subset(network)
+  routers = network.routers.filter(router => reaches(network, router, network.images.keys()))
+  if routers != network.routers { check_against_every_subset(Model { ..network, routers }) }
+}
+
 type Few = Int where 0 <= it <= 5
 
 test "any small model keeps the fewest bytes that are safe" (
@@ -123,7 +131,7 @@ test "any small model keeps the fewest bytes that are safe" (
   steps: List<(Few, Few)>,
   routers: List<(Few?, Few)>,
 ) {
-  check_against_every_subset(
+  check_with_and_without_protection(
     model(
       sizes.map(((version, size)) => "{version}:{size + 1}").join(" "),
       steps.map(((from, to)) => "{from}>{to}").join(" "),
@@ -150,5 +158,5 @@ test "a model with many routes keeps the fewest bytes that are safe" {
     }
   }
 
-  check_against_every_subset(network)
+  check_with_and_without_protection(network)
 }
