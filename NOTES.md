@@ -7,15 +7,12 @@
 - **Should `--move-to` stop if the mirror has no images of a router's model?** It warns and goes on,
   so if the model is misspelled or `?`, that router's real images leave. Stopping would prevent that,
   but would also block a network that has routers which this mirror doesn't serve.
-- **What stays for a router that already can't reach its target?** The spec only promises its
-  installed image, so that's all that it keeps, with a warning. Its target image may leave. That
-  also happens if its target is mistyped, its upgrades are missing from the table, or a stepping stone
-  has an ending that isn't listed, such as .chk. The alternative is to protect its whole model.
 
 ## Rules that must always hold
 1. A router that could reach its target version before pruning still can afterward.
 2. A router's installed image stays, if the mirror has it.
-3. A router with an unknown version protects all the images for its model.
+3. A router with an unknown version protects all the images for its model. So does a router in
+   service that can't reach its target.
 4. Every image that stays has a named reason, and none stays that no router or link depends on.
 5. No image is ever lost: whatever fails, it's whole in the mirror or in cold storage, and nothing
    in cold storage is overwritten. Uploads must take the mirror's lock for this to cover them.
@@ -28,6 +25,11 @@
 - Sharing saves bytes, even where that gives a router more upgrades to take. Each hard link counts
   at its file's full size, in routes and in totals.
 - A route needs an image of every version after the installed one, including the target.
+- A router with no route is named on its installed image as `installed on`, and on its model's other
+  images as `protected by the missing route of`, after any other reasons. One whose version is
+  unknown is only named for that.
+- A router with no route doesn't change the others' routes, or the warning that their search stopped
+  early. They're still chosen to save bytes, though every image of the model stays.
 - An image that no router needs leaves, even the newest, or the last one of its model.
 - A router gets a warning if its version is unknown, and otherwise one for having no route and one
   for having no recovery image. A model with no images gets a single warning that names its routers.

@@ -9,8 +9,8 @@ pub type Outlook =
   | routed(Route)
   | stranded  // It can't reach its target even with the whole mirror.
 
-// Why a router needs an image.
-pub type Role = installed | step | target | unknown_version
+// Why a router needs an image. The report gives the reasons in this order.
+pub type Role = installed | step | target | unknown_version | missing_route
 
 // `outlooks` has one entry for each of the model's routers, in the same order.
 pub type Plan {
@@ -104,13 +104,13 @@ pub fn role(router: Router, outlook: Outlook, version: Version) -> Role? {
     some(:step) => outlook is :routed(route) and route.has(version) and version != router.target
     some(:target) => outlook is :routed(_) and version == router.target
     some(:unknown_version) => outlook is :unknown_version
-    none => router.installed != version
-      and outlook is not :unknown_version
-      and not (outlook is :routed(route) and route.has(version))
+    some(:missing_route) => outlook is :stranded and router.installed != version
+    none => router.installed != version and outlook is :routed(route) and not route.has(version)
   }
 
   if outlook is :unknown_version { return :unknown_version }
   if router.installed == version { return :installed }
+  if outlook is :stranded { return :missing_route }
   if outlook is :routed(route) and route.has(version) {
     return if version == router.target { :target } else { :step }
   }

@@ -24,9 +24,9 @@ test "a version that's missing, or that nothing names, protects every image" {
 
 test "a version that only ends an upgrade is known" { expect survivors("1 2", "1>3", "3>3") == "" }
 
-test "a stranded router keeps only its installed image" {
-  plan = make(model("1 3", "1>2 2>3", "1>3"))
-  expect plan.outlooks == [:stranded] and plan.kept.keys() == versions("1")
+test "a stranded router protects every image" {
+  plan = make(model("0 1 3", "1>2 2>3", "1>3"))
+  expect plan.outlooks == [:stranded] and plan.kept.keys() == versions("0 1 3")
 }
 
 test "a model with no routers keeps nothing" { expect survivors("1 2", "1>2", "") == "" }

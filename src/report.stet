@@ -8,6 +8,7 @@ table describe(role: Role) -> Str {
   :step            => "stepping stone for"
   :target          => "target of"
   :unknown_version => "protected by the unknown version of"
+  :missing_route   => "protected by the missing route of"
 }
 
 // `others` has the files that aren't images.

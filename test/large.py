@@ -76,8 +76,11 @@ assert run("--move-to", "cold").startswith(preview)
 
 after, cold = images_in("mirror"), images_in("cold")
 assert after | cold == before and not after & cold
-assert len(after) < len(before) / 3
-assert not any(model == "model0" for model, _ in cold)
+protected = {router[0] for router in set(routers) if not reaches(before, *router)}
+assert "model0" in protected and 1 < len(protected) < 50
+assert not any(model in protected for model, _ in cold)
+prunable = {image for image in before if image[0] not in protected}
+assert len(after & prunable) < len(prunable) / 3
 for model, version, target in set(routers):
     assert (model, version) not in cold
     assert reaches(after, model, version, target) == reaches(before, model, version, target)
