@@ -493,6 +493,92 @@ test "an empty upgrade table frees nothing until the target is what's installed"
   })
 }
 
+// Expects the run to be refused with no file changed, and returns its message.
+fn refusal_of(command: Str) -> Text {
+  before = all_files()
+  refused = run_command(command)
+  expect refused.exit_code == 2 and refused.stdout == "" and all_files() == before
+  refused.stderr
+}
+
+test "a misspelled model stops a move, and a preview just warns" with scenarios {
+  with_wdr3600("Gurb,wdr360,15.05,23.05,\nVic,wdr3600,23.05,23.05,", () => {
+    expect refusal_of(pruning) == """
+      stepstone: wdr360: the mirror has no folder for this model, for Gurb
+      stepstone: correct each model's name, or make an empty folder if the mirror doesn't serve it
+
+      """
+
+    stdout = """
+      wdr3600
+        leave  wdr3600/15.05.bin (10 B)
+        leave  wdr3600/18.06.bin (30 B)
+        leave  wdr3600/19.07.bin (20 B)
+        keep   wdr3600/23.05.bin (40 B)
+                 installed on Vic
+
+      Warnings
+        wdr360: the mirror has no images of this model, for Gurb
+
+      Staying: 1 image, 40 B. Leaving: 3 images, 60 B.
+
+      """
+
+    expect run_command(inputs) == CommandResult { stdout }
+  })
+}
+
+test "a folder with no images is enough, and a retired router needs none" with scenarios {
+  routers = "Gurb,wdr3600,15.05,23.05,\nTona,edgerouter,1.10,2.0,\nSeva,wrt54g,8.09,10.03,retired"
+  with_wdr3600(routers, () => {
+    write_file("mirror/EdgeRouter/README.txt", "Not served here.\n")
+    stdout = """
+      wdr3600
+        keep   wdr3600/15.05.bin (10 B)
+                 installed on Gurb
+        leave  wdr3600/18.06.bin (30 B)
+        keep   wdr3600/19.07.bin (20 B)
+                 stepping stone for Gurb
+        keep   wdr3600/23.05.bin (40 B)
+                 target of Gurb
+        route  15.05 > 19.07 > 23.05 for Gurb
+
+      Not images, so left alone
+        EdgeRouter/README.txt
+
+      Warnings
+        edgerouter: the mirror has no images of this model, for Tona
+
+      Staying: 3 images, 70 B. Leaving: 1 image, 30 B.
+      Moved to cold storage: 1 image, 30 B.
+
+      """
+
+    expect run_command(pruning) == CommandResult { stdout }
+  })
+}
+
+test "a file, a deeper folder or a row of upgrades doesn't pass for a model's folder"
+    with scenarios {
+  with_wdr3600("Tona,edge x,1,2,", () => {
+    file = each("mirror/edge x", "mirror/old/edge x/1.bin", "cold/edge x/1.bin", "upgrades.csv")
+    write_file(file, "model,from,to\nedge x,1,2")
+    expect refusal_of(pruning).contains("edge x: the mirror has no folder")
+
+    scenarios.main_host().run_function(() => io.make_folders("mirror/Edge\u{a0}X"))
+    expect run_command(pruning).exit_code == 0
+  })
+}
+
+// A line of the log would be cut off at 1,000 bytes.
+test "a refusal names any number of routers, and they can't steer the terminal" with scenarios {
+  names = List.filled_by(300, i => "router{i}")
+  rows = names.map(name => "{name},wdr360,1,2,\n").join("")
+  with_wdr3600("{rows}\u{1b}[31mVic,wdr360,1,2,", () => {
+    expect refusal_of(pruning).contains("for {names.join(", ")}, \u{fffd}[31mVic\n")
+  })
+}
+
 // What follows takes networks that are drawn at random from their files to the end of a run.
 
 fn with_network(seed: Int, scene: fn(Network)) {
