@@ -50,6 +50,20 @@ pub fn has_spare(network: Network, kept: [Image]) -> Bool {
   kept.any(spare => is_safe(network, kept.filter(image => image != spare)))
 }
 
+// What a refusal has to say of each model that has routers in service, but no folder.
+pub fn missing_folders(network: Network) -> Map<Text, Text> {
+  paths = network.images.map(image => image.path()) + network.others.keys()
+  var missing = Map<Text, Text>()
+  for model in model_names {
+    routers = network.routers.filter(router => router.model == model)
+    if not routers.is_empty() and not paths.any(path => path.lower_ascii().starts_with("{model}/")) {
+      missing[model] = "the mirror has no folder for this model, for {names_of(routers)}"
+    }
+  }
+
+  missing
+}
+
 // What follows checks that a preview is true. The program is free to choose the routes, so those
 // are read from it and checked. Everything else that it says follows from them and from the
 // network.

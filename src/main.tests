@@ -592,6 +592,20 @@ fn with_network(seed: Int, scene: fn(Network)) {
   })
 }
 
+// Nothing may move until the last missing folder has been made, and each refusal has to name just
+// the models that still have none.
+fn make_missing_folders(network: Network) {
+  var missing = audit.missing_folders(network)
+  for model in missing.keys() {
+    lines = refusal_of(pruning).lines().map(line => "{line}")
+    expect lines[..lines.size - 1].sorted()
+      == missing.map((name, why) => "stepstone: {name}: {why}").sorted()
+
+    scenarios.main_host().run_function(() => io.make_folders("mirror/{model.upper_ascii()}"))
+    _ = missing.swap_remove(model)
+  }
+}
+
 test "on any network, just the images printed as leaving move, and the rules hold" (seed: u32)
     with scenarios {
   with_network(seed, network => {
@@ -600,6 +614,7 @@ test "on any network, just the images printed as leaving move, and the rules hol
     expect preview.exit_code == 0 and preview.stderr == ""
     expect all_files() == expected
 
+    make_missing_folders(network)
     leavers = network.images.filter(image => preview.stdout.contains("  leave  {image.path()} ("))
     for image in leavers {
       expected["cold/{image.path()}"] =
@@ -624,12 +639,13 @@ test "on any network, the preview is true and leaves nothing out" (seed: u32) wi
 
 // The two tests above would show little if the networks were dull.
 test "the drawn networks bring out every kind of line in a preview" with scenarios {
-  var previews = ""
+  var previews = "", missing_folders = 0
   for seed in 0..40 {
     with_network(seed, network => {
       preview = run_command(inputs).stdout
       audit.check_preview(network, preview)
       previews += preview
+      missing_folders += audit.missing_folders(network).size
     })
   }
 
@@ -652,6 +668,7 @@ test "the drawn networks bring out every kind of line in a preview" with scenari
     expect previews.count(words) >= 3
   }
 
+  expect missing_folders >= 3
   expect previews.lines().count(line => line.count(" > ") >= 3) >= 10
   expect previews.lines().count(line => line.contains("stone for") and line.contains(", ")) >= 10
 }
