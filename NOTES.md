@@ -4,9 +4,6 @@
 - **Should images be checked before routes rely on them?** Any file that isn't empty counts as good.
   A cut-off upload is small, so it's *preferred* as a stepping stone, and a good one may leave in its
   place. The alternative is to demand a checksum for each image, which the spec doesn't provide.
-- **Should `--move-to` stop if the mirror has no images of a router's model?** It warns and goes on,
-  so if the model is misspelled or `?`, that router's real images leave. Stopping would prevent that,
-  but would also block a network that has routers which this mirror doesn't serve.
 
 ## Rules that must always hold
 1. A router that could reach its target version before pruning still can afterward.
@@ -17,6 +14,7 @@
 5. No image is ever lost: whatever fails, it's whole in the mirror or in cold storage, and nothing
    in cold storage is overwritten. Uploads must take the mirror's lock for this to cover them.
 6. A preview changes nothing.
+7. Nothing moves while a router in service has no folder for its model.
 
 ## Other rules
 - A version is unknown if it's blank, `?` or `unknown`, or if neither the mirror nor the upgrade
@@ -33,6 +31,8 @@
 - An image that no router needs leaves, even the newest, or the last one of its model.
 - A router gets a warning if its version is unknown, and otherwise one for having no route and one
   for having no recovery image. A model with no images gets a single warning that names its routers.
+- A model's folder has to be directly in the mirror, so a model with a slash in its name has to be
+  renamed in the tables before anything can move.
 - Models, versions and column names are compared without case, invisible characters or the spaces
   around them. Any run of spaces inside one is a single space. Accents count, however they're stored.
 - Tables are UTF-8, and may be separated by commas, semicolons, tabs or bars. Other columns and

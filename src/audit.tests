@@ -56,7 +56,8 @@ pub fn missing_folders(network: Network) -> Map<Text, Text> {
   var missing = Map<Text, Text>()
   for model in model_names {
     routers = network.routers.filter(router => router.model == model)
-    if not routers.is_empty() and not paths.any(path => path.lower_ascii().starts_with("{model}/")) {
+    if not routers.is_empty()
+        and not paths.any(path => path.lower_ascii().starts_with("{model}/")) {
       missing[model] = "the mirror has no folder for this model, for {names_of(routers)}"
     }
   }

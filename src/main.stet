@@ -1,6 +1,7 @@
 // stepstone MIRROR INVENTORY UPGRADES [--move-to COLD]
 import cli
 import io
+import printf
 import system
 import ./cold_storage { Mover }
 import ./mirror
@@ -32,7 +33,7 @@ Options is cli.Cli {
 }
 
 // The ways that a run can fail. Each one holds the message for the user.
-type Failure = not_moved(Text) | bad_input(Text) | lost_output(Text)
+type Failure = not_moved(Text) | bad_input(Text) | mistakes(List<Text>) | lost_output(Text)
 
 fn read_table(file: cli.File, add: fn(Str) fails tables.Problem) {
   add(io.read_text(file.path())) catch e {
@@ -43,8 +44,7 @@ fn read_table(file: cli.File, add: fn(Str) fails tables.Problem) {
   }
 }
 
-// `others` has the mirror's files that aren't images.
-data Inputs { models: Models, others: List<Text> }
+data Inputs { models: Models, listing: mirror.Listing }
 
 fn read_inputs(options: Options) -> Inputs {
   // An input that can't be read is never taken for an empty one, which would let images go.
@@ -55,7 +55,7 @@ fn read_inputs(options: Options) -> Inputs {
   }
 
   var found: Models = Map()
-  others = mirror.add_images(edit found, options.mirror.path()) catch e {
+  listing = mirror.add_images(edit found, options.mirror.path()) catch e {
     fail Failure.bad_input(match e {
       mirror.Problem(problem) => problem.message()
       io.Error(cause) => cause.unquoted()
@@ -64,10 +64,33 @@ fn read_inputs(options: Options) -> Inputs {
 
   read_table(options.inventory, text => tables.add_inventory(edit found, text))
   read_table(options.upgrades, text => tables.add_upgrades(edit found, text))
-  Inputs { models: found, others }
+  Inputs { models: found, listing }
 }
 
-// Plans every model, and prints the plans.
+spec fn Inputs.has_every_folder(self) -> Bool {
+  every name, model in @models { model.routers.is_empty() or @listing.folders.has(name) }
+}
+
+// A model with no folder is probably misspelled, so that its routers protect none of their images.
+fn missing_folders(inputs: Inputs) -> List<Text> {
+  claim result.is_empty() == inputs.has_every_folder()
+
+  var lines = List<Text>()
+  for name, model in inputs.models {
+    if not model.routers.is_empty() and not inputs.listing.folders.has(name) {
+      names = model.routers.map(router => router.name).join(", ")
+      lines.push("{name}: the mirror has no folder for this model, for {names}")
+    }
+  }
+
+  if not lines.is_empty() {
+    lines.push("correct each model's name, or make an empty folder if the mirror doesn't serve it")
+  }
+
+  lines
+}
+
+// Plans every model, and prints the plans unless a mistake makes them unsafe.
 fn show_plans(options: Options) -> Map<Text, Plan> {
   claim never uses files except [files.read]
   claim before plans.make(_, _) { read_inputs returned _ }
@@ -77,6 +100,10 @@ fn show_plans(options: Options) -> Map<Text, Plan> {
     any read_inputs(_) returned inputs {
       every name, plan in result { inputs.models.get(name) == plan.model }
     }
+  }
+
+  claim if succeeds and options.move_to is not none {
+    every read_inputs(_) returned inputs { inputs.has_every_folder() }
   }
 
   // The plans that it returns are the ones that it printed, in full.
@@ -89,7 +116,12 @@ fn show_plans(options: Options) -> Map<Text, Plan> {
   inputs = read_inputs(options)
   var all_plans = Map<Text, Plan>()
   for name, model in inputs.models { all_plans[name] = plans.make(model) }
-  print(report.preview(all_plans, inputs.others))
+
+  var mistakes = List<Text>()
+  if options.move_to is not none { mistakes += missing_folders(inputs) }
+  if not mistakes.is_empty() { fail Failure.mistakes(mistakes) }
+
+  print(report.preview(all_plans, inputs.listing.others))
   all_plans
 }
 
@@ -109,11 +141,18 @@ fn preview(options: Options) {
 }
 
 fn prune(options: Options, cold: Path) {
+  proved require options.move_to is not none
+
   // The mover locks the mirror, so it has to be opened before the plans are made.
   claim before show_plans(_) { Mover.open returned _ and show_plans never called }
 
   // A run never builds on an earlier move that a power cut could still undo.
   claim before show_plans(_) { Mover.sync_earlier_moves returned _ }
+
+  // Nothing moves while a router in service has no folder for its model.
+  claim before Mover.carry_out(_, _, _) {
+    read_inputs returned _ and every read_inputs(_) returned inputs { inputs.has_every_folder() }
+  }
 
   // Only a plan that was printed is carried out.
   claim before Mover.carry_out(_, plan, _) {
@@ -175,12 +214,22 @@ fn report_error(exit_code: u8, message: Str) -> u8 {
   io.report(exit_code, "stepstone: {system.unquoted_line(message)}")
 }
 
+// These have to name everything that's at fault, and `report_error` stops at 1,000 bytes.
+fn report_mistakes(lines: [Text]) -> u8 {
+  for line in lines {
+    io.print_error("stepstone: {printf.replace_control_chars(line)}")
+  }
+
+  2
+}
+
 fn main() -> u8 {
   options = cli.read<Options>("stepstone") catch e { return cli.report(e) }
   run(options) catch failure {
     return match failure {
       :not_moved(message) => report_error(1, message)
       :bad_input(message) => report_error(2, message)
+      :mistakes(lines) => report_mistakes(lines)
       :lost_output(message) => report_error(3, message)
     }
   }

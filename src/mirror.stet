@@ -31,11 +31,19 @@ fn parse_name(file: Str) -> (Text, Version)? {
 // A regular file, or a link to one. In a link's case, `stat` is that of the file that it leads to.
 data File { name: Text, stat: io.Stat, is_link: Bool }
 
-// Adds the mirror's images to their models, and returns the names of the files that aren't images.
-pub fn add_images(edit models: Models, mirror: Path) -> List<Text> {
-  var files = List<File>(), others = List<Text>()
+// `folders` has the models that have a folder, even an empty one.
+// `others` has the files that aren't images.
+pub data Listing { folders: Set<Text>, others: List<Text> }
+
+// Adds the mirror's images to their models, and returns what else is there.
+pub fn add_images(edit models: Models, mirror: Path) -> Listing {
+  var files = List<File>(), folders = Set<Text>(), others = List<Text>()
   for entry in io.walk(mirror, enter: below => below != repair_folder) {
-    if entry.stat.kind == :folder { continue }
+    if entry.stat.kind == :folder {
+      if not entry.name.has('/') { folders.add(canonical(entry.name)) }
+      continue
+    }
+
     is_link = entry.stat.kind == :link
     found: io.Stat? = if is_link { follow_link(entry) } else { entry.stat }
     if found is some(stat) and stat.kind == :file {
@@ -69,7 +77,7 @@ pub fn add_images(edit models: Models, mirror: Path) -> List<Text> {
     }
   }
 
-  others
+  Listing { folders, others }
 }
 
 fn File.identity(self) -> (Int, Int) { (@stat.device, @stat.inode) }
