@@ -579,6 +579,74 @@ test "a refusal names any number of routers, and they can't steer the terminal" 
   })
 }
 
+test "a cut-off stepping stone stops a preview and a move" with scenarios {
+  with_wdr3600("Gurb,wdr3600,15.05,23.05,", () => {
+    write_file("mirror/wdr3600/18.06.bin", "b")
+    write_file(
+      "mirror/wdr3600/18.06.bin.sha256",
+      "7a3f7ddc3d6aa0a3fb4fb4c965e0c3f37991ce1be5ed24fc98dcd318cb287e32  18.06.bin\n",
+    )
+
+    expect refusal_of(each(inputs, pruning))
+      == "stepstone: wdr3600/18.06.bin: it doesn't match its checksum\n"
+  })
+}
+
+test "so does a checksum file that doesn't begin with a sum" with scenarios {
+  with_wdr3600("Gurb,wdr3600,15.05,23.05,", () => {
+    write_file("mirror/wdr3600/23.05.bin.sha256", "<html>404 Not Found</html>\n")
+    expect refusal_of(each(inputs, pruning))
+      == "stepstone: wdr3600/23.05.bin: its checksum file doesn't begin with a SHA-256 sum\n"
+  })
+}
+
+test "a missing folder and a failed checksum don't hide each other" with scenarios {
+  with_wdr3600("Gurb,wdr3600,15.05,23.05,\nVic,wdr360,15.05,23.05,", () => {
+    write_file("mirror/wdr3600/23.05.bin.sha256", "")
+    message = refusal_of(pruning)
+    expect message.contains("wdr360: ") and message.contains("wdr3600/23.05.bin: ")
+  })
+}
+
+test "good checksums pass, a leaving image isn't checked, and checksum files stay" with scenarios {
+  with_wdr3600("Gurb,wdr3600,15.05,23.05,", () => {
+    write_file("mirror/wdr3600/18.06.bin.sha256", "{"0".repeat(64)}  18.06.bin\n")
+    write_file(
+      "mirror/wdr3600/19.07.bin.sha256",
+      "2BC3A47FE2DEED4E05A0BEB6851CBC94B76ABF71C60C8138C1D3D0CB07F01E3E",
+    )
+    write_file(
+      "mirror/wdr3600/23.05.bin.sha256",
+      "1074c3d56ba74f8c5bc2e4d260925e5fc9ec104cc000848b66289d0897c4942a"
+        + " *openwrt-23.05-sysupgrade.bin\n",
+    )
+
+    stdout = """
+      wdr3600
+        keep   wdr3600/15.05.bin (10 B)
+                 installed on Gurb
+        leave  wdr3600/18.06.bin (30 B)
+        keep   wdr3600/19.07.bin (20 B)
+                 stepping stone for Gurb
+        keep   wdr3600/23.05.bin (40 B)
+                 target of Gurb
+        route  15.05 > 19.07 > 23.05 for Gurb
+
+      Not images, so left alone
+        wdr3600/18.06.bin.sha256
+        wdr3600/19.07.bin.sha256
+        wdr3600/23.05.bin.sha256
+
+      Staying: 3 images, 70 B. Leaving: 1 image, 30 B.
+      Moved to cold storage: 1 image, 30 B.
+
+      """
+
+    expect run_command(pruning) == CommandResult { stdout }
+    expect read_file("mirror/wdr3600/18.06.bin.sha256") is not none
+  })
+}
+
 // What follows takes networks that are drawn at random from their files to the end of a run.
 
 fn with_network(seed: Int, scene: fn(Network)) {
