@@ -705,7 +705,39 @@ test "on any network, the preview is true and leaves nothing out" (seed: u32) wi
   with_network(seed, network => audit.check_preview(network, run_command(inputs).stdout))
 }
 
-// The two tests above would show little if the networks were dull.
+test "on any network, just the staying images that fail their checksums stop a run" (seed: u32)
+    with scenarios {
+  with_network(seed, network => {
+    make_missing_folders(network)
+    unchecked = run_command(inputs).stdout
+    survivors = network.images.filter(image => unchecked.contains("  keep   {image.path()} ("))
+
+    var rng = random.new(seed), failing = List<networks.Image>()
+    for image in network.images {
+      if rng.chance(0.25) { continue }
+      is_good = rng.chance(0.6)
+      checksum = if is_good { image.good_checksum(edit rng) } else { image.bad_checksum(edit rng) }
+      write_file("mirror/{image.path()}.sha256", checksum)
+      if not is_good and survivors.has(image) { failing.push(image) }
+    }
+
+    if not failing.is_empty() {
+      for command in [inputs, pruning] {
+        message = refusal_of(command)
+        expect network.images.filter(image => message.contains(" {image.path()}: ")) == failing
+      }
+    }
+
+    for image in failing {
+      write_file("mirror/{image.path()}.sha256", image.good_checksum(edit rng))
+    }
+
+    expect run_command(pruning).exit_code == 0
+    expect network.images.filter(image => image.is_in_mirror()) == survivors
+  })
+}
+
+// The three tests above would show little if the networks were dull.
 test "the drawn networks bring out every kind of line in a preview" with scenarios {
   var previews = "", missing_folders = 0
   for seed in 0..40 {

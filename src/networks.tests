@@ -1,8 +1,10 @@
 // Draws a small network at random, and writes it out as its volunteers might have. The tests know
 // what it means from how it was drawn, so they use nothing of the program's to read it.
+import codec
 import file_details
 import io
 import random { Rng }
+import sha256
 import server/scenarios { write_file }
 
 // Models and versions are in lower case here, however they're spelled in the files.
@@ -183,3 +185,23 @@ pub fn Image.is_in_mirror(self) -> Bool {
     io.exists(path) and io.read_text(path) == @contents
   })
 }
+
+// What a checksum file that's right for the image may hold.
+pub fn Image.good_checksum(self, edit rng: Rng) -> Text {
+  any_case(edit rng, sum_of(@contents)) + one_of(edit rng, ["", "\r\n", "  {@name}\n", "\t*other"])
+}
+
+// The first two are of an image that has since been cut off, or has changed but kept its size.
+pub fn Image.bad_checksum(self, edit rng: Rng) -> Text {
+  sum = sum_of(@contents)
+  one_of(edit rng, [
+    sum_of("{@contents} and the rest"),
+    sum_of(@contents.upper_ascii()),
+    "",
+    sum[..62],
+    "{sum}00",
+    "{@name} {sum}",
+  ])
+}
+
+fn sum_of(contents: Str) -> Text { codec.hex(sha256.sha256(contents)) }
