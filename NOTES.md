@@ -1,9 +1,7 @@
 # Notes
 
 ## Open questions about the spec
-- **Should images be checked before routes rely on them?** Any file that isn't empty counts as good.
-  A cut-off upload is small, so it's *preferred* as a stepping stone, and a good one may leave in its
-  place. The alternative is to demand a checksum for each image, which the spec doesn't provide.
+None.
 
 ## Rules that must always hold
 1. A router that could reach its target version before pruning still can afterward.
@@ -14,7 +12,8 @@
 5. No image is ever lost: whatever fails, it's whole in the mirror or in cold storage, and nothing
    in cold storage is overwritten. Uploads must take the mirror's lock for this to cover them.
 6. A preview changes nothing.
-7. Nothing moves while a router in service has no folder for its model.
+7. Nothing moves while a router in service has no folder for its model, or while an image that would
+   stay fails its checksum.
 
 ## Other rules
 - A version is unknown if it's blank, `?` or `unknown`, or if neither the mirror nor the upgrade
@@ -44,6 +43,12 @@
 - Two image files for one version of a model stop the run.
 - An empty file isn't an image, and nor is one whose name or folder begins with a dot. Checksum and
   signature files stay where they are, as do folders that end up empty. `lost+found` isn't read.
+- An upload that's cut off to nothing isn't an image, so its checksum isn't checked, and no route
+  uses it.
+- A checksum file's `.sha256` is in lower case. ASCII spaces and blank lines may come before its sum,
+  but a byte-order mark may not. A folder, a pipe or a broken link of that name can't be read.
+- An image that's a link is checked against the checksum file beside the link.
+- One refusal names both the images that fail their checksums and the models that have no folder.
 - A symbolic link never moves, and nor does the image that it leads to. A link that's named like an
   image counts as one, at the size of its file. A link to a folder, or out of the mirror, stops the run.
 - A symbolic link to a file that has several hard links keeps them all.

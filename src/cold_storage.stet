@@ -1,7 +1,7 @@
 // Moves images from the mirror to the same paths in cold storage. Nothing else changes any file.
 import file_details
 import io
-import ./mirror { repair_folder }
+import ./mirror { below, repair_folder }
 import ./models { Image }
 import ./plans { Plan }
 
@@ -225,7 +225,3 @@ fn have_same_bytes(first: io.File, second: io.File) -> Bool {
 }
 
 fn folder_of(file: Str) -> Str { file.cut('/').0 }
-
-fn below(folder: Path, file: Str) -> Path {
-  folder.inside(file) else panic("an image's path comes from listing the mirror")
-}

@@ -3,6 +3,7 @@ import cli
 import io
 import printf
 import system
+import ./checksums
 import ./cold_storage { Mover }
 import ./mirror
 import ./models { Models }
@@ -117,7 +118,7 @@ fn show_plans(options: Options) -> Map<Text, Plan> {
   var all_plans = Map<Text, Plan>()
   for name, model in inputs.models { all_plans[name] = plans.make(model) }
 
-  var mistakes = List<Text>()
+  var mistakes = checksums.failures(options.mirror.path(), all_plans)
   if options.move_to is not none { mistakes += missing_folders(inputs) }
   if not mistakes.is_empty() { fail Failure.mistakes(mistakes) }
 

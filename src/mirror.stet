@@ -88,3 +88,7 @@ fn follow_link(entry: io.WalkEntry) -> io.Stat? {
   if stat.kind == :folder { fail Problem.folder_link(entry.name) }
   stat
 }
+
+pub fn below(folder: Path, file: Str) -> Path {
+  folder.inside(file) else panic("an image's path comes from listing the mirror")
+}

@@ -31,7 +31,26 @@ expect_text out 'a link, and links never move'
 expect_text out 'Leaving: 1 image,'
 rm mirror/wdr3600/stable.bin
 
+# This image's name leaves no room for a checksum file's ending.
+longest="mirror/nanostation-m5/$(printf '%0251d' 0).bin"
+echo image > "$longest"
+expect_exit 0 "$PROGRAM" mirror routers.csv upgrades.csv
+rm "$longest"
+
 mkdir cold
+
+# A real checksum file passes until its image is cut off, and a named pipe doesn't hang the run.
+if command -v sha256sum > /dev/null; then
+  cp -R mirror checked
+  for image in checked/*/*.bin; do sha256sum "$image" > "$image.sha256"; done
+  expect_exit 0 "$PROGRAM" checked routers.csv upgrades.csv
+  printf x | tee checked/wdr3600/18.06.bin > checked/wdr3600/21.02.bin
+  rm checked/wdr3600/23.05.bin.sha256
+  mkfifo checked/wdr3600/23.05.bin.sha256
+  expect_exit 2 "$PROGRAM" checked routers.csv upgrades.csv --move-to cold
+  for version in 18.06 21.02 23.05; do expect_text err "wdr3600/$version.bin: "; done
+fi
+
 expect_exit 0 "$PROGRAM" mirror routers.csv upgrades.csv --move-to cold
 expect_text out 'Moved to cold storage: 2 images'
 [ "$(echo cold/*/*)" = 'cold/wdr3600/18.06.bin cold/wdr3600/21.02.bin' ]
