@@ -50,11 +50,29 @@ pub spec fn has_passed(mirror: Path, plan: Plan) -> Bool {
 }
 
 fn check(mirror: Path, image: Image) {
+  claim never uses files except [files.read]
+
+  // An image passes only if it has no checksum file, or if that file begins with the image's sum.
+  claim if succeeds {
+    is_there(below(mirror, "{image.file}.sha256")) returned false
+      or any io.File.read_all(checksum_file, _) returned contents {
+        any sum_of(image_file) returned sum {
+          was_opened(below(mirror, "{image.file}.sha256"), checksum_file)
+            and was_opened(below(mirror, image.file), image_file)
+            and parse_sum(contents) == sum
+        }
+      }
+  }
+
   checksum_file = below(mirror, "{image.file}.sha256")
   if not is_there(checksum_file) { return }
 
   expected = parse_sum(open_regular_file(checksum_file).read_all()) else fail Problem.no_sum
   if sum_of(open_regular_file(below(mirror, image.file))) != expected { fail Problem.mismatch }
+}
+
+spec fn was_opened(path: Path, file: io.File) -> Bool {
+  any open_regular_file(opened) returned found { opened == path and found.name == file.name }
 }
 
 // A link that leads nowhere is there, so it counts as a checksum file that can't be read. A name is

@@ -103,6 +103,11 @@ fn show_plans(options: Options) -> Map<Text, Plan> {
     }
   }
 
+  // A preview may go on without a folder, but no run goes on with an image that fails its checksum.
+  claim if succeeds {
+    every _, plan in result { checksums.has_passed(options.mirror.path(), plan) }
+  }
+
   claim if succeeds and options.move_to is not none {
     every read_inputs(_) returned inputs { inputs.has_every_folder() }
   }
@@ -153,6 +158,13 @@ fn prune(options: Options, cold: Path) {
   // Nothing moves while a router in service has no folder for its model.
   claim before Mover.carry_out(_, _, _) {
     read_inputs returned _ and every read_inputs(_) returned inputs { inputs.has_every_folder() }
+  }
+
+  // Nor does anything move until every image that stays, of any model, has passed its check.
+  claim before Mover.carry_out(_, _, _) {
+    any show_plans(_) returned shown {
+      every _, plan in shown { checksums.has_passed(options.mirror.path(), plan) }
+    }
   }
 
   // Only a plan that was printed is carried out.
