@@ -219,6 +219,9 @@ fn run(options: Options) {
   claim if options.move_to is none { prune never called }
   claim never uses files except [files.read, io.Folder.lock, prune]
 
+  // A refusal is never passed over, even in a preview.
+  claim if succeeds { show_plans returned _ }
+
   if options.move_to is some(cold) { prune(options, cold.path()) } else { preview(options) }
 }
 
