@@ -12,12 +12,18 @@ None.
 5. No image is ever lost: whatever fails, it's whole in the mirror or in cold storage, and nothing
    in cold storage is overwritten. Uploads must take the mirror's lock for this to cover them.
 6. A preview changes nothing.
-7. Nothing moves while a router in service has no folder for its model, or while an image that would
-   stay fails its checksum.
+7. No image leaves while a router in service has no folder for its model. None leaves or comes back
+   while an image that would stay fails its checksum.
+8. Restoring only adds whole images to the mirror. Whatever fails, no partial image ever has an
+   image's name, nothing that the mirror had is replaced or removed, and cold storage doesn't change.
+9. After a successful restore, every router in service has its installed image if either place had
+   it, and can reach its target if the two together gave it a route.
+10. Pruning straight after a successful restore, with the same tables, sends none of the restored
+    images away.
 
 ## Other rules
 - A version is unknown if it's blank, `?` or `unknown`, or if neither the mirror nor the upgrade
-  table names it for that model.
+  table names it for that model. A restore also knows the versions of cold storage's images.
 - Each router's row gives its target, which can't be blank. The newest version is never guessed.
 - Sharing saves bytes, even where that gives a router more upgrades to take. Each hard link counts
   at its file's full size, in routes and in totals.
@@ -60,5 +66,20 @@ None.
 - `--move-to` makes its own plan from the files as they are then, and prints it before anything moves.
 - An image that's known to be open for writing, or that changes while it's compared with its copy,
   stays in the mirror and counts as one that couldn't be moved.
-- A run waits while another is moving images out of the same mirror. `--move-to` also waits for a
-  preview that's still printing, as into a pager.
+- A run waits while another is moving images out of the same mirror, or back into it. `--move-to` and
+  `--restore-from` also wait for a preview that's still printing, as into a pager.
+- A restore only reads the folders of models that have a router in service, and stops if it can't
+  read one. It ignores empty files and symbolic links there, and versions that the mirror has. Two
+  images of any other version stop it, even if no router needs that version.
+- A checksum file in cold storage is read as one in the mirror is, even through a link. It isn't
+  copied back.
+- One refusal names both the images that fail their checksums and those whose paths are taken.
+- A file that's in the place of a model's folder doesn't refuse a restore. That folder's images count
+  as ones that couldn't be copied, as does one that's known to be open for writing, or that changes
+  while it's copied.
+- An image comes back with its read, write and execute bits, whatever the umask, and with its ACL,
+  group and owner if the user may give it those. Its time is that of the copy.
+- A copy is named `MODEL/.stepstone-partial` until it's whole. A restore removes every file of that
+  name that an interrupted one left, so its report and `--look-in`'s don't list them.
+- A broken link in the mirror that leads to a returning image is reported as it will be afterward.
+  If such a link would make another returning image needless, the restore is refused, for rule 10.
