@@ -20,7 +20,7 @@ pub fn Problem.message(self) -> Text {
 }
 
 // Returns the model and the version that a path below the mirror stands for, if it names an image.
-fn parse_name(file: Str) -> (Text, Version)? {
+pub fn parse_name(file: Str) -> (Text, Version)? {
   [folder, name] = file.split('/').list() else return none
   if folder.starts_with(".") or name.starts_with(".") { return none }
   lower_name = name.lower_ascii()
