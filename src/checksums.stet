@@ -22,7 +22,7 @@ pub fn failures(mirror: Path, all_plans: Map<Text, Plan>) -> List<Text> {
   claim if check never failed { result.is_empty() }
 
   // An image that would leave isn't checked.
-  claim before check(_, image) {
+  claim before check(_, image, _) {
     any _, plan in all_plans {
       any _, kept in plan.kept { kept == image }
     }
@@ -31,12 +31,7 @@ pub fn failures(mirror: Path, all_plans: Map<Text, Plan>) -> List<Text> {
   var lines = List<Text>()
   for _, plan in all_plans {
     for _, image in plan.kept {
-      check(mirror, image) catch e {
-        reason: Text = match e {
-          Problem(problem) => problem.message
-          io.Error(cause) => cause.unquoted()
-        }
-
+      if fault(mirror, image, below(mirror, image.file)) is some(reason) {
         lines.push("{image.file}: {reason}")
       }
     }
@@ -45,30 +40,67 @@ pub fn failures(mirror: Path, all_plans: Map<Text, Plan>) -> List<Text> {
   lines
 }
 
-pub spec fn has_passed(mirror: Path, plan: Plan) -> Bool {
-  every _, image in plan.kept { check(mirror, image) returned _ }
+// The same, for the plans of the mirror as a restore would leave it. `returning` has the paths of
+// the images that are still in cold storage, where each may have a second checksum file.
+pub fn failures_after_restore(
+  mirror: Path,
+  cold: Path,
+  all_plans: Map<Text, Plan>,
+  returning: Set<Text>,
+) -> List<Text> {
+  var lines = List<Text>()
+  for _, plan in all_plans {
+    for _, image in plan.kept {
+      if returning.has(image.file) {
+        contents = below(cold, image.file)
+        if (fault(mirror, image, contents) else fault(cold, image, contents)) is some(reason) {
+          lines.push("{image.file} in cold storage: {reason}")
+        }
+      } else if fault(mirror, image, below(mirror, image.file)) is some(reason) {
+        lines.push("{image.file}: {reason}")
+      }
+    }
+  }
+
+  lines
 }
 
-fn check(mirror: Path, image: Image) {
+fn fault(folder: Path, image: Image, contents: Path) -> Text? {
+  check(folder, image, contents) catch e {
+    return match e {
+      Problem(problem) => problem.message
+      io.Error(cause) => cause.unquoted()
+    }
+  }
+
+  none
+}
+
+pub spec fn has_passed(mirror: Path, plan: Plan) -> Bool {
+  every _, image in plan.kept { check(mirror, image, below(mirror, image.file)) returned _ }
+}
+
+// Checks the file at `contents` against the checksum file that `folder` has for the image.
+fn check(folder: Path, image: Image, contents: Path) {
   claim never uses files except [files.read]
 
   // An image passes only if it has no checksum file, or if that file begins with the image's sum.
   claim if succeeds {
-    is_there(below(mirror, "{image.file}.sha256")) returned false
-      or any io.File.read_all(checksum_file, _) returned contents {
+    is_there(below(folder, "{image.file}.sha256")) returned false
+      or any io.File.read_all(checksum_file, _) returned listed {
         any sum_of(image_file) returned sum {
-          was_opened(below(mirror, "{image.file}.sha256"), checksum_file)
-            and was_opened(below(mirror, image.file), image_file)
-            and parse_sum(contents) == sum
+          was_opened(below(folder, "{image.file}.sha256"), checksum_file)
+            and was_opened(contents, image_file)
+            and parse_sum(listed) == sum
         }
       }
   }
 
-  checksum_file = below(mirror, "{image.file}.sha256")
+  checksum_file = below(folder, "{image.file}.sha256")
   if not is_there(checksum_file) { return }
 
   expected = parse_sum(open_regular_file(checksum_file).read_all()) else fail Problem.no_sum
-  if sum_of(open_regular_file(below(mirror, image.file))) != expected { fail Problem.mismatch }
+  if sum_of(open_regular_file(contents)) != expected { fail Problem.mismatch }
 }
 
 spec fn was_opened(path: Path, file: io.File) -> Bool {

@@ -8,7 +8,9 @@ with Fs, Disk, FileInfo, FileControl = FakeDisk.new()
 const sum_of_abc = "ba7816bf8f01cfea414140de5dae2223b00361a396177a9cb410ff61f20015ad"
 const sum_of_a_million_as = "cdc76e5c9914fb9281a1c7e284d73e67f1809a48a497200e046d39ccc7112cd0"
 
-fn check_image() { check("mirror", Image { file: "m/1.bin", bytes: 3 }) }
+fn check_image() {
+  check("mirror", Image { file: "m/1.bin", bytes: 3 }, "mirror/m/1.bin")
+}
 
 test "whatever follows the sum is ignored" (rest: List<u8>) {
   Fs.files["mirror/m/1.bin"] = "abc"
@@ -73,4 +75,33 @@ test "an image and its checksum file can both be links" {
 
   Fs.files["mirror/n/1.bin"] = "a"
   expect check_image() fails Problem.mismatch
+}
+
+// Version 1 is in the mirror, 2 comes back, and 3 could leave.
+fn failures_with_2_returning() -> List<Text> {
+  all_plans: Map<Text, Plan> = Map.of_pairs([("m", plans.make(model("1 2 3", "1>2", "1>2")))])
+  failures_after_restore("mirror", "cold", all_plans, Set.of(["m/2.bin"]))
+}
+
+test "a returning image has to match each checksum file that either place has for it" {
+  Fs.files["cold/m/2.bin"] = "abc"
+  sums: List<Text?> = [none, sum_of_abc, sum_of_a_million_as, "no sum"]
+  (in_mirror, in_cold) = (each(0..4), each(0..4))
+  if sums[in_mirror] is some(sum) { Fs.files["mirror/m/2.bin.sha256"] = copy sum.bytes }
+  if sums[in_cold] is some(sum) { Fs.files["cold/m/2.bin.sha256"] = copy sum.bytes }
+  named = failures_with_2_returning().map(line => "{line.cut(':').0}")
+  expect named.join(", ")
+    == if max(in_mirror, in_cold) < 2 { "" } else { "m/2.bin in cold storage" }
+}
+
+test "a restore checks the mirror's images only if they'd stay, and only in the mirror" {
+  for file in ["mirror/m/1.bin", "cold/m/1.bin", "mirror/m/3.bin"] {
+    Fs.files[file] = "abc"
+    Fs.files["{file}.sha256"] = copy sum_of_a_million_as.bytes
+  }
+
+  expect failures_with_2_returning() == ["m/1.bin: it doesn't match its checksum"]
+
+  Fs.files["mirror/m/1.bin.sha256"] = copy sum_of_abc.bytes
+  expect failures_with_2_returning().is_empty()
 }
