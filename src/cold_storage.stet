@@ -28,9 +28,13 @@ pub type Mover {
   lock: io.Lock,
 }
 
+pub fn check_separate(mirror: Path, cold: Path) {
+  if io.is_within(cold, mirror) or io.is_within(mirror, cold) { fail Problem.overlaps_mirror }
+}
+
 // Cold storage is never created. If its disk isn't mounted, the images would only fill this one.
 pub fn Mover.open(mirror: Path, cold: Path) -> Mover {
-  if io.is_within(cold, mirror) or io.is_within(mirror, cold) { fail Problem.overlaps_mirror }
+  check_separate(mirror, cold)
   folder = io.Folder.open_to_edit(mirror)
   lock = folder.lock()
   Mover {

@@ -1,4 +1,4 @@
-// stepstone MIRROR INVENTORY UPGRADES [--move-to COLD]
+// stepstone MIRROR INVENTORY UPGRADES [--move-to COLD | --look-in COLD]
 import cli
 import io
 import printf
@@ -6,9 +6,11 @@ import system
 import ./checksums
 import ./cold_storage { Mover }
 import ./mirror
-import ./models { Models }
+import ./models { Image, Images, Models }
 import ./plans { Plan }
 import ./report
+import ./returns { Return }
+import ./stored
 import ./tables
 
 // Carrying out a plan is the only way in which this program changes a file.
@@ -27,10 +29,15 @@ data Options {
   inventory: cli.File,  // a CSV file: router, model, version, target and, if you like, status
   upgrades: cli.File,   // a CSV file: model, from, to
   move_to: cli.File?,   // move the images that can leave to this folder, and don't just list them
-}
+  look_in: cli.File?,   // show which images routers need back from this folder, and change nothing
+} where move_to is none or look_in is none, "give only one of --move-to and --look-in"
 
 Options is cli.Cli {
-  mirror as "MIRROR", inventory as "INVENTORY", upgrades as "UPGRADES", move_to as "--move-to COLD"
+  mirror as "MIRROR",
+  inventory as "INVENTORY",
+  upgrades as "UPGRADES",
+  move_to as "--move-to COLD",
+  look_in as "--look-in COLD"
 }
 
 // The ways that a run can fail. Each one holds the message for the user.
@@ -114,7 +121,7 @@ fn show_plans(options: Options) -> Map<Text, Plan> {
 
   // The plans that it returns are the ones that it printed, in full.
   claim if succeeds {
-    any report.preview(shown, _) returned text {
+    any report.preview(shown, _, _) returned text {
       identical(shown, result) and io.write_stdout(text) returned _
     }
   }
@@ -131,6 +138,64 @@ fn show_plans(options: Options) -> Map<Text, Plan> {
   all_plans
 }
 
+fn read_cold_storage(options: Options, cold: Path, known: Models) -> Map<Text, Images> {
+  {
+    cold_storage.check_separate(options.mirror.path(), cold)
+    stored.find_images(known, cold)
+  } catch e {
+    fail match e {
+      stored.Duplicates(found) => Failure.mistakes(found.lines)
+      cold_storage.Problem(problem) => Failure.bad_input(problem.message())
+      io.Error(cause) => Failure.bad_input(cause.unquoted())
+    }
+  }
+}
+
+// A restore replaces nothing, not even an empty file.
+fn taken_paths(mirror_path: Path, returning: [Image]) -> List<Text> {
+  var lines = List<Text>()
+  for image in returning {
+    is_taken = io.exists(mirror.below(mirror_path, image.file)) catch e {
+      fail Failure.bad_input(e.unquoted())
+    }
+
+    if is_taken {
+      lines.push("{image.file}: something else in the mirror has that name")
+    }
+  }
+
+  lines
+}
+
+// Chooses the images that come back, and prints the plans of the mirror as it will be with them,
+// unless a mistake makes that unsafe.
+fn show_restore(options: Options, cold: Path) -> List<Image> {
+  inputs = read_inputs(options)
+  in_cold = read_cold_storage(options, cold, inputs.models)
+  var all_returns = Map<Text, Return>(), returning = List<Image>()
+  for name, model in inputs.models {
+    chosen = returns.choose(model, in_cold.get(name) else continue)
+    returning += chosen.fetched.values()
+    all_returns[name] = chosen
+  }
+
+  after = mirror.after_restore(inputs.models, returning) catch e {
+    fail Failure.bad_input(e.message())
+  }
+
+  var all_plans = Map<Text, Plan>()
+  for name, model in after { all_plans[name] = plans.make(model) }
+
+  files = Set.of(returning.map(image => image.file))
+  mistakes = checksums.failures_after_restore(options.mirror.path(), cold, all_plans, files)
+    + taken_paths(options.mirror.path(), returning)
+  if not mistakes.is_empty() { fail Failure.mistakes(mistakes) }
+
+  print(report.preview(all_plans, inputs.listing.others, all_returns))
+  print("Coming back: {report.total(returning)}. Nothing leaves in this run.\n")
+  returning
+}
+
 fn print(text: Str) {
   io.write_stdout(text) catch e {
     fail Failure.lost_output("the output is incomplete: {e.text()}")
@@ -143,7 +208,11 @@ fn preview(options: Options) {
     fail Failure.bad_input(e.unquoted())
   }
 
-  _ = show_plans(options)
+  if options.look_in is some(cold) {
+    _ = show_restore(options, cold.path())
+  } else {
+    _ = show_plans(options)
+  }
 }
 
 fn prune(options: Options, cold: Path) {
@@ -220,7 +289,9 @@ fn run(options: Options) {
   claim never uses files except [files.read, io.Folder.lock, prune]
 
   // A refusal is never passed over, even in a preview.
-  claim if succeeds { show_plans returned _ }
+  claim if succeeds {
+    if options.look_in is none { show_plans returned _ } else { show_restore returned _ }
+  }
 
   if options.move_to is some(cold) { prune(options, cold.path()) } else { preview(options) }
 }

@@ -647,6 +647,109 @@ test "good checksums pass, a leaving image isn't checked, and checksum files sta
   })
 }
 
+// What follows brings images back from cold storage.
+
+const looking = "mirror routers.csv upgrades.csv --look-in cold"
+
+// Only 23.05 is left in the mirror, with the checksum file of 19.07.
+fn with_pruned_wdr3600(routers: Str, scene: fn()) {
+  with_wdr3600(routers, () => {
+    for version in ["15.05", "18.06", "19.07"] {
+      file = "wdr3600/{version}.bin"
+      write_file("cold/{file}", read_file("mirror/{file}") else panic("it was written"))
+      scenarios.remove_file("mirror/{file}")
+    }
+
+    write_file(
+      "mirror/wdr3600/19.07.bin.sha256",
+      "2bc3a47fe2deed4e05a0beb6851cbc94b76abf71c60c8138c1d3d0cb07f01e3e  19.07.bin\n",
+    )
+    scene()
+  })
+}
+
+const tona_is_back = "Gurb,wdr3600,23.05,23.05,\nTona,wdr3600,15.05,23.05,active"
+
+const tonas_preview = """
+  wdr3600
+    fetch  wdr3600/15.05.bin (10 B)
+             installed on Tona
+    fetch  wdr3600/19.07.bin (20 B)
+             stepping stone for Tona
+    keep   wdr3600/23.05.bin (40 B)
+             installed on Gurb
+             target of Tona
+    route  15.05 > 19.07 > 23.05 for Tona
+
+  Not images, so left alone
+    wdr3600/19.07.bin.sha256
+
+  Staying: 3 images, 70 B. Leaving: 0 images, 0 B.
+  Coming back: 2 images, 30 B. Nothing leaves in this run.
+
+  """
+
+test "looking in cold storage shows what would come back, and changes nothing" with scenarios {
+  with_pruned_wdr3600(tona_is_back, () => {
+    before = all_files()
+    expect run_command(looking) == CommandResult { stdout: tonas_preview }
+    expect all_files() == before
+  })
+}
+
+test "a cut-off image doesn't come back" with scenarios {
+  with_pruned_wdr3600(tona_is_back, () => {
+    write_file("cold/wdr3600/19.07.bin", "c".repeat(12))
+    expect refusal_of(looking)
+      == "stepstone: wdr3600/19.07.bin in cold storage: it doesn't match its checksum\n"
+  })
+}
+
+test "nor does one whose path is taken by an empty file, a folder or a broken link" with scenarios {
+  with_pruned_wdr3600(tona_is_back, () => {
+    scenarios.main_host().run_function(() => match each("file", "folder", "link") {
+      "file" => io.save("mirror/wdr3600/15.05.bin", "")
+      "folder" => io.make_folders("mirror/wdr3600/15.05.bin")
+      else => file_details.make_symlink("gone", "mirror/wdr3600/15.05.bin")
+    })
+
+    expect refusal_of(looking)
+      == "stepstone: wdr3600/15.05.bin: something else in the mirror has that name\n"
+  })
+}
+
+test "a restore's refusal names every image at fault, and no other" with scenarios {
+  with_pruned_wdr3600(tona_is_back, () => {
+    for file in ["15.05.bin", "18.06.bin", "23.05.bin.sha256"] {
+      write_file("mirror/wdr3600/{file}", "")
+    }
+
+    for version in ["18.06", "19.07"] { write_file("cold/wdr3600/{version}.bin.sha256", "") }
+    named = refusal_of(looking).lines().map(line => "{line.cut('/').1?.first_bytes(5) else line}")
+    expect named.sorted() == ["15.05", "19.07", "23.05"]
+  })
+}
+
+test "a restore needs separate cold storage, with one image of each version" with scenarios {
+  with_pruned_wdr3600(tona_is_back, () => {
+    option = "{inputs} --look-in"
+    expect refusal_of("{option} x") == "stepstone: x: no such file or folder\n"
+    expect refusal_of("{option} cold/README").contains("cold/README: ")
+    for cold in ["mirror", "mirror/wdr3600", "."] {
+      expect refusal_of("{option} {cold}").contains("have to be separate folders")
+    }
+
+    write_file("cold/wdr3600/18.06.img", "again")
+    expect refusal_of("{option} cold").contains("wdr3600/18.06.bin and wdr3600/18.06.img are")
+  })
+}
+
+test "a run takes only one of the options that name cold storage" with scenarios {
+  with_pruned_wdr3600(tona_is_back, () => {
+    expect refusal_of("{looking} --move-to cold").contains("--move-to")
+  })
+}
+
 // What follows takes networks that are drawn at random from their files to the end of a run.
 
 fn with_network(seed: Int, scene: fn(Network)) {

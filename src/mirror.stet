@@ -68,16 +68,36 @@ pub fn add_images(edit models: Models, mirror: Path) -> Listing {
       continue
     }
 
-    edit model = models.get_or_insert(model_name, Model {})
-    if model.images.get(version) is some(first) { fail Problem.same_version(first.file, file.name) }
-    model.images[version] = Image {
-      file: file.name,
-      bytes,
-      links: links.get(file.identity()) else [],
-    }
+    image = Image { file: file.name, bytes, links: links.get(file.identity()) else [] }
+    add_image(edit models, model_name, version, image)
   }
 
   Listing { folders, others }
+}
+
+fn add_image(edit models: Models, model_name: Str, version: Version, take image: Image) {
+  edit model = models.get_or_insert(model_name, Model {})
+  if model.images.get(version) is some(first) { fail Problem.same_version(first.file, image.file) }
+  model.images[version] = image
+}
+
+// Returns the models as a run will read them once these images are back. They're in the same order
+// too, since that's the order of the report, and it settles the ties between routes.
+pub fn after_restore(models: Models, returning: [Image]) -> Models {
+  var images = copy returning, after: Models = Map()
+  for _, model in models { images += model.images.values() }
+  for image in images.sorted_by(each_image => each_image.file[..]) {
+    (model_name, version) = parse_name(image.file) else panic("an image is named as one")
+    add_image(edit after, model_name, version, image)
+  }
+
+  for name, model in models {
+    edit same_model = after.get_or_insert(name, Model {})
+    same_model.upgrades = model.upgrades
+    same_model.routers = model.routers
+  }
+
+  after
 }
 
 fn File.identity(self) -> (Int, Int) { (@stat.device, @stat.inode) }

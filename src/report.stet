@@ -2,6 +2,7 @@
 import printf
 import ./models { Image, Router }
 import ./plans { Outlook, Plan, Role }
+import ./returns { Return }
 
 table describe(role: Role) -> Str {
   :installed       => "installed on"
@@ -11,15 +12,21 @@ table describe(role: Role) -> Str {
   :missing_route   => "protected by the missing route of"
 }
 
-// `others` has the files that aren't images.
-pub fn preview(all_plans: Map<Text, Plan>, others: [Text]) -> Text {
+// `others` has the files that aren't images. In a restore, the plans are for the mirror as it will
+// be once `all_returns` have been carried out.
+pub fn preview(
+  all_plans: Map<Text, Plan>,
+  others: [Text],
+  all_returns: Map<Text, Return> = Map(),
+) -> Text {
   var lines = List<Text>(), warnings = List<Text>(), kept = List<Image>(), leaving = List<Image>()
   for name, plan in all_plans {
+    chosen = all_returns.get(name)
     if not plan.model.images.is_empty() {
-      lines += [name] + image_lines(plan) + route_lines(plan) + [""]
+      lines += [name] + image_lines(plan, chosen) + route_lines(plan) + [""]
     }
 
-    warnings += warnings_about(plan).map(warning => "  {name}: {warning}")
+    warnings += warnings_about(plan, chosen).map(warning => "  {name}: {warning}")
     kept += plan.kept.values()
     leaving += plan.leaving()
   }
@@ -42,10 +49,11 @@ fn section(title: Str, lines: [Text]) -> List<Text> {
   if lines.is_empty() { [] } else { ["{title}"] + lines + [""] }
 }
 
-fn image_lines(plan: Plan) -> List<Text> {
+fn image_lines(plan: Plan, chosen: read Return?) -> List<Text> {
   var lines = List<Text>()
   for version, image in plan.model.images {
-    verdict = if plan.kept.has(version) { "keep " } else { "leave" }
+    is_fetched = chosen?.fetched.has(version) == true
+    verdict = if is_fetched { "fetch" } else if plan.kept.has(version) { "keep " } else { "leave" }
     lines.push("  {verdict}  {image.file} ({size_text(image.bytes)})")
 
     for link in image.links {
@@ -80,7 +88,7 @@ fn route_lines(plan: Plan) -> List<Text> {
   names.map((route, routers) => "  route  {route} for {routers.join(", ")}")
 }
 
-fn warnings_about(plan: Plan) -> List<Text> {
+fn warnings_about(plan: Plan, chosen: read Return?) -> List<Text> {
   // This is often a misspelled model, whose real images would leave. It's all that needs saying.
   if plan.model.images.is_empty() and not plan.model.routers.is_empty() {
     names = plan.model.routers.map(router => router.name).join(", ")
@@ -92,7 +100,7 @@ fn warnings_about(plan: Plan) -> List<Text> {
     warnings += router_warnings(plan, router, plan.outlooks[i])
   }
 
-  if not plan.is_smallest {
+  if not plan.is_smallest or chosen?.is_smallest == false {
     warnings.push("there were too many routes to try them all, so a smaller set of images may do")
   }
 
