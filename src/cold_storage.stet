@@ -1,4 +1,4 @@
-// Moves images from the mirror to the same paths in cold storage. Nothing else changes any file.
+// Moves images from the mirror to the same paths in cold storage. Nothing else removes an image.
 import file_details
 import io
 import ./mirror { below, repair_folder }
@@ -228,4 +228,4 @@ fn have_same_bytes(first: io.File, second: io.File) -> Bool {
   true
 }
 
-fn folder_of(file: Str) -> Str { file.cut('/').0 }
+pub fn folder_of(file: Str) -> Str { file.cut('/').0 }

@@ -1,4 +1,4 @@
-// stepstone MIRROR INVENTORY UPGRADES [--move-to COLD | --look-in COLD]
+// stepstone MIRROR INVENTORY UPGRADES [--move-to COLD | --look-in COLD | --restore-from COLD]
 import cli
 import io
 import printf
@@ -9,39 +9,51 @@ import ./mirror
 import ./models { Image, Images, Models }
 import ./plans { Plan }
 import ./report
+import ./restorer { Restorer }
 import ./returns { Return }
 import ./stored
 import ./tables
 
-// Carrying out a plan is the only way in which this program changes a file.
+// Carrying out a plan and restoring are the only ways in which this program changes a file.
 claim never uses files except [
   files.read,
   io.Folder.open_to_edit,
   io.Folder.lock,
   io.Folder.sync,
   Mover.carry_out,
+  Restorer.bring_back,
 ]
 
 // Shows which firmware images can leave a mirror, while every router in service keeps its recovery
 // image and a route to its target version.
 data Options {
-  mirror: cli.File,     // the folder of images, named as in MODEL/VERSION.bin
+  mirror: cli.File,  // the folder of images, named as in MODEL/VERSION.bin
   inventory: cli.File,  // a CSV file: router, model, version, target and, if you like, status
-  upgrades: cli.File,   // a CSV file: model, from, to
-  move_to: cli.File?,   // move the images that can leave to this folder, and don't just list them
-  look_in: cli.File?,   // show which images routers need back from this folder, and change nothing
-} where move_to is none or look_in is none, "give only one of --move-to and --look-in"
+  upgrades: cli.File,  // a CSV file: model, from, to
+  move_to: cli.File?,  // move the images that can leave to this folder, and don't just list them
+  look_in: cli.File?,  // show which images routers need back from this folder
+  restore_from: cli.File?,  // copy the images that routers need back from this folder
+}
+  where [move_to is not none, look_in is not none, restore_from is not none].count(
+    is_given => is_given
+  ) <= 1, "give only one of --move-to, --look-in and --restore-from"
 
 Options is cli.Cli {
   mirror as "MIRROR",
   inventory as "INVENTORY",
   upgrades as "UPGRADES",
   move_to as "--move-to COLD",
-  look_in as "--look-in COLD"
+  look_in as "--look-in COLD",
+  restore_from as "--restore-from COLD"
 }
 
 // The ways that a run can fail. Each one holds the message for the user.
-type Failure = not_moved(Text) | bad_input(Text) | mistakes(List<Text>) | lost_output(Text)
+type Failure =
+  | not_moved(Text)
+  | not_restored(Text)
+  | bad_input(Text)
+  | mistakes(List<Text>)
+  | lost_output(Text)
 
 fn read_table(file: cli.File, add: fn(Str) fails tables.Problem) {
   add(io.read_text(file.path())) catch e {
@@ -283,17 +295,44 @@ fn prune(options: Options, cold: Path) {
   }
 }
 
+fn restore(options: Options, cold: Path) {
+  copier = Restorer.open(options.mirror.path(), cold) catch e {
+    fail Failure.bad_input(e.unquoted())
+  }
+
+  outcome = copier.bring_back(show_restore(options, cold))
+  for failed in outcome.failed { _ = report_error(1, "{failed.image.file}: {failed.reason}") }
+
+  print("Restored from cold storage: {report.total(outcome.restored)}.\n")
+  if not outcome.failed.is_empty() {
+    fail Failure.not_restored(
+      "couldn't restore {report.total(outcome.failed.map(failed => failed.image))}"
+    )
+  }
+}
+
 fn run(options: Options) {
   // A preview changes nothing.
   claim if options.move_to is none { prune never called }
-  claim never uses files except [files.read, io.Folder.lock, prune]
+  claim if options.restore_from is none { restore never called }
+  claim never uses files except [files.read, io.Folder.lock, prune, restore]
 
   // A refusal is never passed over, even in a preview.
   claim if succeeds {
-    if options.look_in is none { show_plans returned _ } else { show_restore returned _ }
+    if options.look_in is none and options.restore_from is none {
+      show_plans returned _
+    } else {
+      show_restore returned _
+    }
   }
 
-  if options.move_to is some(cold) { prune(options, cold.path()) } else { preview(options) }
+  if options.move_to is some(cold) {
+    prune(options, cold.path())
+  } else if options.restore_from is some(cold) {
+    restore(options, cold.path())
+  } else {
+    preview(options)
+  }
 }
 
 // Prints the message on standard error, with any control characters escaped, and returns the code.
@@ -314,7 +353,7 @@ fn main() -> u8 {
   options = cli.read<Options>("stepstone") catch e { return cli.report(e) }
   run(options) catch failure {
     return match failure {
-      :not_moved(message) => report_error(1, message)
+      :not_moved(message) | :not_restored(message) => report_error(1, message)
       :bad_input(message) => report_error(2, message)
       :mistakes(lines) => report_mistakes(lines)
       :lost_output(message) => report_error(3, message)

@@ -650,6 +650,7 @@ test "good checksums pass, a leaving image isn't checked, and checksum files sta
 // What follows brings images back from cold storage.
 
 const looking = "mirror routers.csv upgrades.csv --look-in cold"
+const restoring = "mirror routers.csv upgrades.csv --restore-from cold"
 
 // Only 23.05 is left in the mirror, with the checksum file of 19.07.
 fn with_pruned_wdr3600(routers: Str, scene: fn()) {
@@ -697,10 +698,150 @@ test "looking in cold storage shows what would come back, and changes nothing" w
   })
 }
 
+// Expects a restore to print this, and to add just these files to the mirror.
+fn expect_restored(stdout: Str, files: [Text]) {
+  var expected = all_files()
+  for file in files {
+    expected["mirror/{file}"] = expected.get("cold/{file}") else panic("{file}")
+  }
+
+  expect run_command(restoring) == CommandResult { stdout } and all_files() == expected
+}
+
+const tonas_images: List<Text> = ["wdr3600/15.05.bin", "wdr3600/19.07.bin"]
+
+test "a restore copies what was previewed, and a second run copies nothing" with scenarios {
+  with_pruned_wdr3600(tona_is_back, () => {
+    expect_restored("{tonas_preview}Restored from cold storage: 2 images, 30 B.\n", tonas_images)
+
+    again = tonas_preview.replace("fetch", "keep ").replace("2 images, 30 B", "0 images, 0 B")
+    expect_restored("{again}Restored from cold storage: 0 images, 0 B.\n", [])
+  })
+}
+
+test "the fewest bytes come back, and an image that could leave is free" with scenarios {
+  with_wdr3600("Gurb,apu2,1,9,\nVic,apu2,2,9,\nTona,apu2,6,9,", () => {
+    scenarios.main_host().run_function(() => io.remove_tree("mirror/wdr3600"))
+    for (version, size) in [(0, 4), (1, 5), (2, 5), (6, 5), (7, 50), (9, 9)] {
+      write_file("mirror/apu2/{version}.img", "m".repeat(size))
+    }
+
+    for (version, size) in [(3, 10), (4, 10), (5, 15), (8, 1), (9, 5)] {
+      write_file("cold/apu2/{version}.img", "c".repeat(size))
+    }
+
+    steps = "1,3 2,4 1,5 2,5 3,9 4,9 5,9 6,7 6,8 7,9 8,9".words().map(step => "apu2,{step}\n")
+    write_file("upgrades.csv", "model,from,to\n{steps.join("")}")
+    stdout = """
+      apu2
+        leave  apu2/0.img (4 B)
+        keep   apu2/1.img (5 B)
+                 installed on Gurb
+        keep   apu2/2.img (5 B)
+                 installed on Vic
+        fetch  apu2/5.img (15 B)
+                 stepping stone for Gurb, Vic
+        keep   apu2/6.img (5 B)
+                 installed on Tona
+        keep   apu2/7.img (50 B)
+                 stepping stone for Tona
+        keep   apu2/9.img (9 B)
+                 target of Gurb, Vic, Tona
+        route  1 > 5 > 9 for Gurb
+        route  2 > 5 > 9 for Vic
+        route  6 > 7 > 9 for Tona
+
+      Staying: 6 images, 89 B. Leaving: 1 image, 4 B.
+      Coming back: 1 image, 15 B. Nothing leaves in this run.
+      Restored from cold storage: 1 image, 15 B.
+
+      """
+
+    expect_restored(stdout, ["apu2/5.img"])
+  })
+}
+
+test "installed images come back without a route or a folder, and nothing else does"
+    with scenarios {
+  routers = """
+    Gurb,wdr3600,14.07,23.05,
+    Vic,wdr3600,?,23.05,
+    Tona,wdr3600,15.05,23.05,retired
+    Seva,apu2,22.03,22.03,
+    Olost,cpe510,1,1,
+    Rupit,rb750,6,6,retired
+    """
+
+  with_pruned_wdr3600(routers, () => {
+    scenarios.remove_file("mirror/wdr3600/19.07.bin.sha256")
+    write_file("cold/wdr3600/14.07.bin", "zzzzzzzz")
+    write_file("cold/apu2/22.03.img.gz", "fffffff")
+    write_file("cold/rb750/6.bin", "x")
+    write_file("cold/rb750/6.npk", "y")
+    stdout = """
+      apu2
+        fetch  apu2/22.03.img.gz (7 B)
+                 installed on Seva
+
+      wdr3600
+        fetch  wdr3600/14.07.bin (8 B)
+                 installed on Gurb
+                 protected by the unknown version of Vic
+        keep   wdr3600/23.05.bin (40 B)
+                 protected by the unknown version of Vic
+                 protected by the missing route of Gurb
+
+      Warnings
+        wdr3600: Gurb already can't get from 14.07 to 23.05
+        wdr3600: Vic has an unknown version
+        cpe510: the mirror has no images of this model, for Olost
+
+      Staying: 3 images, 55 B. Leaving: 0 images, 0 B.
+      Coming back: 2 images, 15 B. Nothing leaves in this run.
+      Restored from cold storage: 2 images, 15 B.
+
+      """
+
+    expect_restored(stdout, ["apu2/22.03.img.gz", "wdr3600/14.07.bin"])
+  })
+}
+
+test "an image that doesn't fit is named and leaves nothing behind, and the next comes back"
+    with scenarios {
+  with_pruned_wdr3600(tona_is_back, () => {
+    write_file("cold/wdr3600/15.05.bin", "a".repeat(900))
+    var expected = all_files()
+    expected["mirror/wdr3600/19.07.bin"] = List.filled(20, u8('c'))
+    scenarios.main_host().edit_disk(disk => { disk.free_bytes = 100 })
+    result = run_command(restoring)
+    expect result.exit_code == 1 and all_files() == expected
+    expect result.stdout.ends_with("Restored from cold storage: 1 image, 20 B.\n")
+    expect result.stderr.starts_with("stepstone: wdr3600/15.05.bin: ")
+    expect result.stderr.ends_with("\nstepstone: couldn't restore 1 image, 900 B\n")
+  })
+}
+
+test "nothing comes back if nobody reads the report" with scenarios {
+  with_pruned_wdr3600(tona_is_back, () => {
+    before = all_files()
+    process = start_command(restoring)
+    process.close_output()
+    expect process.wait_for_exit(1m) == 3 and all_files() == before
+  })
+}
+
+test "a restore takes turns with any other run" with scenarios {
+  with_pruned_wdr3600(tona_is_back, () => {
+    write_file("gurb.csv", "router,model,version,target\nGurb,wdr3600,23.05,23.05")
+    other = each(restoring, looking, inputs, "mirror gurb.csv upgrades.csv --move-to cold")
+    check_concurrent(restoring, other)
+  })
+}
+
 test "a cut-off image doesn't come back" with scenarios {
   with_pruned_wdr3600(tona_is_back, () => {
     write_file("cold/wdr3600/19.07.bin", "c".repeat(12))
-    expect refusal_of(looking)
+    expect refusal_of(each(looking, restoring))
       == "stepstone: wdr3600/19.07.bin in cold storage: it doesn't match its checksum\n"
   })
 }
@@ -713,7 +854,7 @@ test "nor does one whose path is taken by an empty file, a folder or a broken li
       else => file_details.make_symlink("gone", "mirror/wdr3600/15.05.bin")
     })
 
-    expect refusal_of(looking)
+    expect refusal_of(each(looking, restoring))
       == "stepstone: wdr3600/15.05.bin: something else in the mirror has that name\n"
   })
 }
@@ -725,14 +866,16 @@ test "a restore's refusal names every image at fault, and no other" with scenari
     }
 
     for version in ["18.06", "19.07"] { write_file("cold/wdr3600/{version}.bin.sha256", "") }
-    named = refusal_of(looking).lines().map(line => "{line.cut('/').1?.first_bytes(5) else line}")
+    named = refusal_of(each(looking, restoring))
+      .lines()
+      .map(line => "{line.cut('/').1?.first_bytes(5) else line}")
     expect named.sorted() == ["15.05", "19.07", "23.05"]
   })
 }
 
 test "a restore needs separate cold storage, with one image of each version" with scenarios {
   with_pruned_wdr3600(tona_is_back, () => {
-    option = "{inputs} --look-in"
+    option = "{inputs} {each("--look-in", "--restore-from")}"
     expect refusal_of("{option} x") == "stepstone: x: no such file or folder\n"
     expect refusal_of("{option} cold/README").contains("cold/README: ")
     for cold in ["mirror", "mirror/wdr3600", "."] {
@@ -746,7 +889,9 @@ test "a restore needs separate cold storage, with one image of each version" wit
 
 test "a run takes only one of the options that name cold storage" with scenarios {
   with_pruned_wdr3600(tona_is_back, () => {
-    expect refusal_of("{looking} --move-to cold").contains("--move-to")
+    command =
+      each("{restoring} --move-to cold", "{looking} --move-to cold", "{restoring} --look-in cold")
+    expect refusal_of(command).contains("only one of --move-to, --look-in and --restore-from")
   })
 }
 
