@@ -21,6 +21,7 @@ claim never uses files except [
   io.Folder.lock,
   io.Folder.sync,
   Mover.carry_out,
+  Restorer.finish_earlier_runs,
   Restorer.bring_back,
 ]
 
@@ -203,7 +204,8 @@ fn show_restore(options: Options, cold: Path) -> List<Image> {
     + taken_paths(options.mirror.path(), returning)
   if not mistakes.is_empty() { fail Failure.mistakes(mistakes) }
 
-  print(report.preview(all_plans, inputs.listing.others, all_returns))
+  others = inputs.listing.others.filter(file => not restorer.is_draft(file))
+  print(report.preview(all_plans, others, all_returns))
   print("Coming back: {report.total(returning)}. Nothing leaves in this run.\n")
   returning
 }
@@ -300,7 +302,13 @@ fn restore(options: Options, cold: Path) {
     fail Failure.bad_input(e.unquoted())
   }
 
-  outcome = copier.bring_back(show_restore(options, cold))
+  returning = show_restore(options, cold)
+
+  // This comes first, since the copies may need the room that old drafts take up.
+  unfinished = copier.finish_earlier_runs()
+  for line in unfinished { _ = report_error(1, line) }
+
+  outcome = copier.bring_back(returning)
   for failed in outcome.failed { _ = report_error(1, "{failed.image.file}: {failed.reason}") }
 
   print("Restored from cold storage: {report.total(outcome.restored)}.\n")
@@ -308,6 +316,10 @@ fn restore(options: Options, cold: Path) {
     fail Failure.not_restored(
       "couldn't restore {report.total(outcome.failed.map(failed => failed.image))}"
     )
+  }
+
+  if not unfinished.is_empty() {
+    fail Failure.not_restored("couldn't finish what an earlier restore may have left")
   }
 }
 

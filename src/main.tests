@@ -821,6 +821,66 @@ test "an image that doesn't fit is named and leaves nothing behind, and the next
   })
 }
 
+test "whatever fails, a restore only adds whole images, and another run finishes the job"
+    with scenarios {
+  set_time_limit(120s)
+  with_pruned_wdr3600("Tona,wdr3600,19.07,23.05,\nSeva,apu2,1,1,", () => {
+    write_file("cold/apu2/1.img", "This model has no folder in the mirror.")
+    is_nfs = each(false, true)
+    scenarios.main_host().edit_disk(disk => { disk.supports_new_renames = not is_nfs })
+    before = all_files()
+    var finished = copy before
+    for file in ["apu2/1.img", "wdr3600/19.07.bin"] {
+      finished["mirror/{file}"] = before.get("cold/{file}") else panic("it was written")
+    }
+
+    exit_code = simulate(() => run_command(restoring).exit_code)
+    if each(true, false) { scenarios.power_loss() }
+    after = all_files()
+    expect before.all((file, contents) => after.get(file) == contents)
+    expect after.all(
+      (file, contents) => finished.get(file) == contents
+        or (file.starts_with("mirror/") and file.ends_with("/.stepstone-partial"))
+    )
+
+    if exit_code == 0 { expect after == finished }
+
+    expect run_command(restoring).exit_code == 0
+    scenarios.power_loss()
+    expect all_files() == finished
+  })
+}
+
+test "a restore frees the room of old drafts, needed or not, and of nothing else" with scenarios {
+  with_pruned_wdr3600(tona_is_back, () => {
+    drafts = ["mirror/old/.stepstone-partial", "mirror/wdr3600/.stepstone-partial"]
+    for file in drafts { write_file(file, "part of an image") }
+    expect run_command(inputs).stdout.contains("  old/.stepstone-partial\n")
+    expect run_command(looking) == CommandResult { stdout: tonas_preview }
+
+    write_file("mirror/wdr3600/23.05.bin.sha256", "")
+    _ = refusal_of(restoring)
+    scenarios.remove_file("mirror/wdr3600/23.05.bin.sha256")
+
+    others = ["mirror/.stepstone-partial", "mirror/old/1/.stepstone-partial", "mirror/old/.1.bin"]
+    for file in others { write_file(file, "someone else's") }
+    scenarios.main_host().edit_disk(disk => { disk.free_bytes = 0 })
+    expect run_command(restoring).stdout.ends_with("Restored from cold storage: 2 images, 30 B.\n")
+    expect drafts.all(file => read_file(file) is none)
+    expect others.all(file => read_file(file) is not none)
+  })
+}
+
+test "a draft that can't be removed is a failure, but the images still come back" with scenarios {
+  with_pruned_wdr3600(tona_is_back, () => {
+    write_file("mirror/old/.stepstone-partial", "part of an image")
+    scenarios.main_host().run_function(() => file_details.chmod("mirror/old", 0o555))
+    result = run_command(restoring)
+    expect result.exit_code == 1 and result.stderr.contains("old/.stepstone-partial: ")
+    expect result.stdout == "{tonas_preview}Restored from cold storage: 2 images, 30 B.\n"
+  })
+}
+
 test "nothing comes back if nobody reads the report" with scenarios {
   with_pruned_wdr3600(tona_is_back, () => {
     before = all_files()

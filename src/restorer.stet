@@ -2,12 +2,15 @@
 import file_details
 import io
 import ./cold_storage { Failed, Problem, folder_of }
+import ./mirror { repair_folder }
 import ./models { Image }
 
 // A copy has this name until it's whole. Runs take turns, so one for each folder is enough.
 const draft_name = ".stepstone-partial"
 
 fn draft_in(folder: Str) -> Text { "{folder}/{draft_name}" }
+
+pub fn is_draft(file: Str) -> Bool { file == draft_in(folder_of(file)) }
 
 // Both folders are open, so that a link inside one can't lead a copy somewhere else.
 pub type Restorer { mirror: io.Folder, cold: io.Folder, lock: io.Lock }
@@ -16,6 +19,30 @@ pub fn Restorer.open(mirror: Path, cold: Path) -> Restorer {
   folder = io.Folder.open_to_edit(mirror)
   lock = folder.lock()
   Restorer { mirror: folder, cold: io.Folder.open_to_read(cold), lock }
+}
+
+// An interrupted restore may have left a draft in any folder, even one that this run has nothing
+// for, or an image whose name a power cut could still undo. Returns a line for each failure.
+pub fn Restorer.finish_earlier_runs(self) -> List<Text> {
+  var lines = List<Text>()
+  entries = {
+    @mirror.sync()
+    @mirror.list()
+  } catch e {
+    return [e.unquoted()]
+  }
+
+  for entry in entries {
+    if entry.stat.kind != :folder or entry.name == repair_folder { continue }
+    {
+      if @mirror.stat(draft_in(entry.name))?.kind == :file { @mirror.remove(draft_in(entry.name)) }
+      @mirror.sync(entry.name)
+    } catch e {
+      lines.push(e.unquoted())
+    }
+  }
+
+  lines
 }
 
 pub data Outcome { restored: List<Image> = [], failed: List<Failed> = [] }
