@@ -40,22 +40,24 @@ pub fn failures(mirror: Path, all_plans: Map<Text, Plan>) -> List<Text> {
   lines
 }
 
-// The same, for the plans of the mirror as a restore would leave it. `returning` has the paths of
-// the images that are still in cold storage, where each may have a second checksum file.
+// The same, for the plans of the mirror as a restore would leave it. `sources` gives the file in
+// cold storage of each image that isn't back yet, which may have a second checksum file beside it.
 pub fn failures_after_restore(
   mirror: Path,
   cold: Path,
   all_plans: Map<Text, Plan>,
-  returning: Set<Text>,
+  sources: Map<Text, Text>,
 ) -> List<Text> {
   var lines = List<Text>()
   for _, plan in all_plans {
     for _, image in plan.kept {
-      if returning.has(image.file) {
-        contents = below(cold, image.file)
-        if (fault(mirror, image, contents) else fault(cold, image, contents)) is some(reason) {
-          lines.push("{image.file} in cold storage: {reason}")
+      if sources.get(image.file) is some(source) {
+        var found = fault(mirror, image, below(cold, source))
+        if found is none and source == image.file {
+          found = fault(cold, image, below(cold, source))
         }
+
+        if found is some(reason) { lines.push("{image.file} in cold storage: {reason}") }
       } else if fault(mirror, image, below(mirror, image.file)) is some(reason) {
         lines.push("{image.file}: {reason}")
       }

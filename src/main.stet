@@ -180,6 +180,21 @@ fn taken_paths(mirror_path: Path, returning: [Image]) -> List<Text> {
   lines
 }
 
+// Each returning image is needed, so pruning keeps it, unless a broken link that the restore mends
+// turns into an image that can take its place.
+fn needless(all_plans: Map<Text, Plan>, sources: Map<Text, Text>) -> List<Text> {
+  var lines = List<Text>()
+  for _, plan in all_plans {
+    for image in plan.leaving() {
+      if sources.has(image.file) {
+        lines.push("{image.file}: it would leave again, once a broken link in the mirror works")
+      }
+    }
+  }
+
+  lines
+}
+
 // Chooses the images that come back, and prints the plans of the mirror as it will be with them,
 // unless a mistake makes that unsafe.
 fn show_restore(options: Options, cold: Path) -> List<Image> {
@@ -192,19 +207,23 @@ fn show_restore(options: Options, cold: Path) -> List<Image> {
     all_returns[name] = chosen
   }
 
-  after = mirror.after_restore(inputs.models, returning) catch e {
-    fail Failure.bad_input(e.message())
+  mirror_path = options.mirror.path()
+  after = mirror.after_restore(mirror_path, inputs.models, inputs.listing, returning) catch e {
+    fail Failure.bad_input(match e {
+      mirror.Problem(problem) => problem.message()
+      io.Error(cause) => cause.unquoted()
+    })
   }
 
   var all_plans = Map<Text, Plan>()
-  for name, model in after { all_plans[name] = plans.make(model) }
+  for name, model in after.models { all_plans[name] = plans.make(model) }
 
-  files = Set.of(returning.map(image => image.file))
-  mistakes = checksums.failures_after_restore(options.mirror.path(), cold, all_plans, files)
-    + taken_paths(options.mirror.path(), returning)
+  mistakes = checksums.failures_after_restore(mirror_path, cold, all_plans, after.sources)
+    + taken_paths(mirror_path, returning)
+    + needless(all_plans, after.sources)
   if not mistakes.is_empty() { fail Failure.mistakes(mistakes) }
 
-  others = inputs.listing.others.filter(file => not restorer.is_draft(file))
+  others = after.others.filter(file => not restorer.is_draft(file))
   print(report.preview(all_plans, others, all_returns))
   print("Coming back: {report.total(returning)}. Nothing leaves in this run.\n")
   returning

@@ -919,6 +919,38 @@ test "nor does one whose path is taken by an empty file, a folder or a broken li
   })
 }
 
+fn make_link(at: Path, to: Path) {
+  scenarios.main_host().run_function(() => file_details.make_symlink(to, at))
+}
+
+test "a broken link that a restore mends is reported as it will be afterward" with scenarios {
+  with_pruned_wdr3600(tona_is_back, () => {
+    make_link("mirror/stable", "wdr3600/old.bin")
+    make_link("mirror/wdr3600/old.bin", "../wdr3600/15.05.bin")
+    make_link("mirror/absolute", "/here/mirror/wdr3600/19.07.bin")
+    scenarios.main_host().run_function(() => file_details.make_pipe("mirror/pipe", 0o644))
+    make_link("mirror/wdr3600/broken.bin", "18.06.bin")
+    make_link("mirror/wdr3600/detour.bin", "gone/../15.05.bin")
+    make_link("mirror/wdr3600/inside.bin", "23.05.bin/1")
+    write_file("mirror/wdr3600/old.bin.sha256", "0".repeat(64))
+    expect refusal_of(restoring).contains("wdr3600/old.bin in cold storage: it doesn't match")
+
+    scenarios.remove_file("mirror/wdr3600/old.bin.sha256")
+    shown = run_command(restoring).stdout
+    expect shown.contains("linked as stable") and shown.contains("linked as absolute")
+    expect shown.contains("keep   wdr3600/old.bin (10 B)")
+    expect shown.replace("fetch", "keep ").starts_with(run_command(inputs).stdout)
+  })
+}
+
+test "a restore is refused if such a link would let a returning image leave again" with scenarios {
+  with_pruned_wdr3600(tona_is_back, () => {
+    make_link("mirror/wdr3600/18.06.bin", "15.05.bin")
+    expect refusal_of(each(looking, restoring))
+      == "stepstone: wdr3600/19.07.bin: it would leave again, once a broken link in the mirror works\n"
+  })
+}
+
 test "a restore's refusal names every image at fault, and no other" with scenarios {
   with_pruned_wdr3600(tona_is_back, () => {
     for file in ["15.05.bin", "18.06.bin", "23.05.bin.sha256"] {

@@ -1,5 +1,7 @@
 // Finds the images in the mirror's folder, where each is named as in MODEL/VERSION.bin.
+import file_details
 import io
+import system
 import ./models { Image, ImageSize, Model, Models, Version, canonical }
 
 const image_endings: List<Text> = [
@@ -32,12 +34,13 @@ pub fn parse_name(file: Str) -> (Text, Version)? {
 data File { name: Text, stat: io.Stat, is_link: Bool }
 
 // `folders` has the models that have a folder, even an empty one.
-// `others` has the files that aren't images.
-pub data Listing { folders: Set<Text>, others: List<Text> }
+// `others` has the files that aren't images. It begins with `irregular`, which has the broken
+// links, pipes and the like.
+pub data Listing { folders: Set<Text>, others: List<Text>, irregular: List<Text> }
 
 // Adds the mirror's images to their models, and returns what else is there.
 pub fn add_images(edit models: Models, mirror: Path) -> Listing {
-  var files = List<File>(), folders = Set<Text>(), others = List<Text>()
+  var files = List<File>(), folders = Set<Text>(), irregular = List<Text>()
   for entry in io.walk(mirror, enter: below => below != repair_folder) {
     if entry.stat.kind == :folder {
       if not entry.name.has('/') { folders.add(canonical(entry.name)) }
@@ -49,7 +52,7 @@ pub fn add_images(edit models: Models, mirror: Path) -> Listing {
     if found is some(stat) and stat.kind == :file {
       files.push(File { name: entry.name, stat, is_link })
     } else {
-      others.push(entry.name)
+      irregular.push(entry.name)
     }
   }
 
@@ -58,6 +61,7 @@ pub fn add_images(edit models: Models, mirror: Path) -> Listing {
     if file.is_link { links.get_or_insert(file.identity(), []).push(file.name) }
   }
 
+  var others = irregular
   for file in files {
     // An empty file is a failed upload. As an image, it would be the cheapest stepping stone.
     (some(bytes), some((model_name, version))) = (
@@ -72,7 +76,7 @@ pub fn add_images(edit models: Models, mirror: Path) -> Listing {
     add_image(edit models, model_name, version, image)
   }
 
-  Listing { folders, others }
+  Listing { folders, others, irregular }
 }
 
 fn add_image(edit models: Models, model_name: Str, version: Version, take image: Image) {
@@ -81,10 +85,35 @@ fn add_image(edit models: Models, model_name: Str, version: Version, take image:
   model.images[version] = image
 }
 
-// Returns the models as a run will read them once these images are back. They're in the same order
-// too, since that's the order of the report, and it settles the ties between routes.
-pub fn after_restore(models: Models, returning: [Image]) -> Models {
-  var images = copy returning, after: Models = Map()
+// The mirror as a restore will leave it. `sources` gives each new image's file in cold storage.
+// That has the same path, unless the image is a link that's broken until the file is back.
+pub data Afterward { models: Models, others: List<Text>, sources: Map<Text, Text> }
+
+// Returns what a run will read once these images are back. It's all in the same
+// order too, since that's the order of the report, and it settles the ties between routes.
+pub fn after_restore(
+  mirror: Path,
+  models: Models,
+  listing: Listing,
+  returning: [Image],
+) -> Afterward {
+  var mended = Map<Text, List<Text>>()
+  for link in listing.irregular {
+    if returning.any(image => image.file == link) { continue }  // That refuses the restore.
+    mended.get_or_insert(destination(mirror, link) else continue, []).push(link)
+  }
+
+  var images = List<Image>(), sources = Map<Text, Text>(), irregular = Set.of(listing.irregular)
+  for image in returning {
+    links = mended.get(image.file) else []
+    for link in links { irregular.swap_remove(link) }
+    for file in [image.file] + links.filter(link => parse_name(link) is not none) {
+      images.push(Image { file, bytes: image.bytes, links })
+      sources[file] = image.file
+    }
+  }
+
+  var after: Models = Map()
   for _, model in models { images += model.images.values() }
   for image in images.sorted_by(each_image => each_image.file[..]) {
     (model_name, version) = parse_name(image.file) else panic("an image is named as one")
@@ -97,7 +126,33 @@ pub fn after_restore(models: Models, returning: [Image]) -> Models {
     same_model.routers = model.routers
   }
 
-  after
+  others = listing.others
+    .filter(file => not sources.has(file))
+    .sorted_by(file => (not irregular.has(file), file[..]))
+  Afterward { models: after, others, sources }
+}
+
+// The path below the mirror at which a link, or a chain of them, looks for its file.
+fn destination(mirror: Path, link: Str) -> Text? {
+  var file: Text = link
+  while file_details.metadata(below(mirror, file), follow: false)?.kind == :link {
+    target = system.decode_file_name(file_details.link_target(below(mirror, file)))
+    path = if target.starts_with("/") {
+      try (target.strip_prefix("{io.real_path(mirror)}/")
+        else target.strip_prefix("{mirror.display().trim_suffix("/")}/"))
+    } else if file.cut_last('/') is (folder, some(_)) {
+      "{folder}/{target}"
+    } else {
+      target
+    }
+
+    file = file_details.resolve_inside_text(mirror, path, :keep_link) catch e {
+      if e.reason is :missing | :not_folder { return none }
+      fail e
+    }
+  }
+
+  file
 }
 
 fn File.identity(self) -> (Int, Int) { (@stat.device, @stat.inode) }
