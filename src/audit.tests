@@ -50,6 +50,16 @@ pub fn has_spare(network: Network, kept: [Image]) -> Bool {
   kept.any(spare => is_safe(network, kept.filter(image => image != spare)))
 }
 
+// Whether a mirror with these images gives each router all that a restore promises. `network` has
+// the images of both places.
+pub fn is_restored(network: Network, images: [Image]) -> Bool {
+  network.routers.all(router => {
+    version = known_version(network, router) else return true
+    has_image(images, router.model, version) == has_image(network.images, router.model, version)
+      and reaches_target(network, router, images) == reaches_target(network, router, network.images)
+  })
+}
+
 // What a refusal has to say of each model that has routers in service, but no folder.
 pub fn missing_folders(network: Network) -> Map<Text, Text> {
   paths = network.images.map(image => image.path()) + network.others.keys()

@@ -1112,3 +1112,60 @@ test "the drawn networks bring out every kind of line in a preview" with scenari
   expect previews.lines().count(line => line.count(" > ") >= 3) >= 10
   expect previews.lines().count(line => line.contains("stone for") and line.contains(", ")) >= 10
 }
+
+// Puts most of a drawn network's images in cold storage, restores, and returns how many came
+// back.
+fn check_restore(seed: Int) -> Int {
+  var rng = random.new(seed), fetched = List<networks.Image>()
+  whole = networks.draw(edit rng)
+  mirrored = whole.images.filter(
+    image => rng.chance(0.4)
+      or whole.links.any(link => image == link.image or image == link.leads_to)
+  )
+
+  scenarios.run(main, autostart: false, () => {
+    Network { ..whole, images: mirrored }.write(edit rng)
+    write_file("cold/README", "")
+    for image in whole.images {
+      if not mirrored.has(image) or rng.chance(0.3) {
+        write_file("cold/{image.path()}", image.contents)
+      }
+    }
+
+    before = all_files()
+    shown = run_command(looking).stdout
+    expect all_files() == before
+
+    fetched = whole.images.filter(image => shown.contains("  fetch  {image.path()} ("))
+    total = audit.total(fetched)
+    expect_restored(
+      "{shown}Restored from cold storage: {total}.\n",
+      fetched.map(image => image.path()),
+    )
+
+    after = whole.images.filter(image => mirrored.has(image) or fetched.has(image))
+    expect audit.is_restored(whole, after)
+    expect fetched.all(spare => not audit.is_restored(whole, after.filter(image => image != spare)))
+
+    preview = run_command(inputs).stdout
+    audit.check_preview(Network { ..whole, images: after }, preview)
+    expect shown.replace("  fetch  ", "  keep   ")
+      == "{preview}Coming back: {total}. Nothing leaves in this run.\n"
+
+    make_missing_folders(Network { ..whole, images: after })
+    expect run_command(pruning).exit_code == 0 and fetched.all(image => image.is_in_mirror())
+  })
+
+  fetched.size
+}
+
+test "on any network, a restore brings back just what's needed, and pruning keeps it" (seed: u32)
+    with scenarios {
+  _ = check_restore(seed)
+}
+
+test "the drawn networks have plenty to restore" with scenarios {
+  var fetched = 0
+  for seed in 0..20 { fetched += check_restore(seed) }
+  expect fetched >= 60
+}

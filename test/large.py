@@ -1,5 +1,5 @@
 #!/usr/bin/env python3
-"""Prunes a mirror for 40,000 routers with the built program, and checks the rules on what's left."""
+"""Prunes a mirror for 40,000 routers with the built program, restores one, and checks the rules."""
 import collections
 import os
 import random
@@ -84,4 +84,24 @@ assert len(after & prunable) < len(prunable) / 3
 for model, version, target in set(routers):
     assert (model, version) not in cold
     assert reaches(after, model, version, target) == reaches(before, model, version, target)
+assert "Leaving: 0 images" in run()
+
+# Now every image is in cold storage. They're made smaller, since copying a hole fills it.
+for model, version in after:
+    os.renames(f"mirror/{model}/{version}.bin", f"cold/{model}/{version}.bin")
+for model, version in before:
+    path = f"cold/{model}/{version}.bin"
+    os.truncate(path, os.path.getsize(path) // 1000)
+os.makedirs("mirror", exist_ok=True)
+
+preview = run("--look-in", "cold")
+assert preview.count("hard: there were too many routes") == 1
+assert not os.listdir("mirror")
+assert run("--restore-from", "cold").startswith(preview)
+
+restored = images_in("mirror")
+assert images_in("cold") == before and len(restored) == preview.count("  fetch  ") < len(before) / 3
+for model, version, target in set(routers):
+    assert ((model, version) in restored) == ((model, version) in before)
+    assert reaches(restored, model, version, target) == reaches(before, model, version, target)
 assert "Leaving: 0 images" in run()

@@ -98,6 +98,29 @@ if command -v flock > /dev/null; then
   expect_text cold/wdr3600/14.07.bin uploaded
 fi
 
+# A retired router returns. Its image keeps its mode, whatever the umask.
+printf 'router,model,version,target\nTona,wdr3600,18.06,23.05\n' > returned.csv
+chmod 664 cold/wdr3600/18.06.bin
+chmod a-w cold cold/wdr3600
+expect_exit 0 "$PROGRAM" mirror returned.csv upgrades.csv --look-in cold
+expect_text out 'fetch  wdr3600/18.06.bin'
+[ ! -e mirror/wdr3600/18.06.bin ]
+(umask 077; expect_exit 0 "$PROGRAM" mirror returned.csv upgrades.csv --restore-from cold)
+chmod u+w cold cold/wdr3600
+cmp cold/wdr3600/18.06.bin mirror/wdr3600/18.06.bin
+ls -l mirror/wdr3600/18.06.bin > out
+expect_text out '-rw-rw-r--'
+
+# A restore waits for a locked upload too, and then has no need of cold storage's image.
+if command -v flock > /dev/null; then
+  rm locked mirror/wdr3600/18.06.bin
+  flock mirror sh -c ': > locked; sleep 1; echo uploaded > mirror/wdr3600/18.06.img' &
+  until [ -e locked ]; do sleep 0.1; done
+  expect_exit 0 "$PROGRAM" mirror returned.csv upgrades.csv --restore-from cold
+  wait
+  expect_text out 'Restored from cold storage: 0 images'
+fi
+
 expect_exit 2 "$PROGRAM" missing routers.csv upgrades.csv
 expect_text err 'no such file or folder'
 
