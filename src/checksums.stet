@@ -48,23 +48,36 @@ pub fn failures_after_restore(
   all_plans: Map<Text, Plan>,
   sources: Map<Text, Text>,
 ) -> List<Text> {
+  claim if result.is_empty() {
+    every _, plan in all_plans { has_passed_after_restore(mirror, cold, plan, sources) }
+  }
+
+  claim if check never failed { result.is_empty() }
+  claim before check(_, image, _) {
+    any _, plan in all_plans {
+      any _, kept in plan.kept { kept == image }
+    }
+  }
+
   var lines = List<Text>()
   for _, plan in all_plans {
     for _, image in plan.kept {
-      if sources.get(image.file) is some(source) {
-        var found = fault(mirror, image, below(cold, source))
-        if found is none and source == image.file {
-          found = fault(cold, image, below(cold, source))
-        }
-
-        if found is some(reason) { lines.push("{image.file} in cold storage: {reason}") }
-      } else if fault(mirror, image, below(mirror, image.file)) is some(reason) {
-        lines.push("{image.file}: {reason}")
+      if fault_after_restore(mirror, cold, image, sources) is some(reason) {
+        place = if sources.has(image.file) { " in cold storage" } else { "" }
+        lines.push("{image.file}{place}: {reason}")
       }
     }
   }
 
   lines
+}
+
+fn fault_after_restore(mirror: Path, cold: Path, image: Image, sources: Map<Text, Text>) -> Text? {
+  claim if result is none { has_passed_everywhere(mirror, cold, image, sources) }
+
+  source = sources.get(image.file) else return fault(mirror, image, below(mirror, image.file))
+  if fault(mirror, image, below(cold, source)) is some(reason) { return reason }
+  if source == image.file { fault(cold, image, below(cold, source)) } else { none }
 }
 
 fn fault(folder: Path, image: Image, contents: Path) -> Text? {
@@ -80,6 +93,29 @@ fn fault(folder: Path, image: Image, contents: Path) -> Text? {
 
 pub spec fn has_passed(mirror: Path, plan: Plan) -> Bool {
   every _, image in plan.kept { check(mirror, image, below(mirror, image.file)) returned _ }
+}
+
+pub spec fn has_passed_after_restore(
+  mirror: Path,
+  cold: Path,
+  plan: Plan,
+  sources: Map<Text, Text>,
+) -> Bool {
+  every _, image in plan.kept { has_passed_everywhere(mirror, cold, image, sources) }
+}
+
+spec fn has_passed_everywhere(
+  mirror: Path,
+  cold: Path,
+  image: Image,
+  sources: Map<Text, Text>,
+) -> Bool {
+  if sources.get(image.file) is some(source) {
+    check(mirror, image, below(cold, source)) returned _
+      and (source != image.file or check(cold, image, below(cold, source)) returned _)
+  } else {
+    check(mirror, image, below(mirror, image.file)) returned _
+  }
 }
 
 // Checks the file at `contents` against the checksum file that `folder` has for the image.

@@ -182,7 +182,7 @@ fn Mover.secure_copy(self, file: Str) {
   if @mirror.stat(file) != before { fail @mirror.error(file, :changed) }
 }
 
-spec fn was_opened(folder: io.Folder, file: Str, opened: io.File) -> Bool {
+pub spec fn was_opened(folder: io.Folder, file: Str, opened: io.File) -> Bool {
   any io.Folder.open(parent, path) returned found {
     parent.name == folder.name and path == file and found.name == opened.name
   }

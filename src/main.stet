@@ -10,7 +10,7 @@ import ./models { Image, Images, Models }
 import ./plans { Plan }
 import ./report
 import ./restorer { Restorer }
-import ./returns { Return }
+import ./returns { Return, choose }
 import ./stored
 import ./tables
 
@@ -180,16 +180,28 @@ fn taken_paths(mirror_path: Path, returning: [Image]) -> List<Text> {
   lines
 }
 
+spec fn keeps_new_images(plan: Plan, sources: Map<Text, Text>) -> Bool {
+  every version, image in plan.model.images {
+    plan.kept.has(version) or not sources.has(image.file)
+  }
+}
+
 // Each returning image is needed, so pruning keeps it, unless a broken link that the restore mends
 // turns into an image that can take its place.
 fn needless(all_plans: Map<Text, Plan>, sources: Map<Text, Text>) -> List<Text> {
+  claim if result.is_empty() {
+    every _, plan in all_plans { keeps_new_images(plan, sources) }
+  }
+
   var lines = List<Text>()
   for _, plan in all_plans {
-    for image in plan.leaving() {
-      if sources.has(image.file) {
-        lines.push("{image.file}: it would leave again, once a broken link in the mirror works")
-      }
+    invariant every name, earlier in all_plans {
+      _rest.has(name) or not lines.is_empty() or keeps_new_images(earlier, sources)
     }
+
+    lines += plan.leaving()
+      .filter(image => sources.has(image.file))
+      .map(image => "{image.file}: it would leave again, once a broken link in the mirror works")
   }
 
   lines
@@ -198,11 +210,26 @@ fn needless(all_plans: Map<Text, Plan>, sources: Map<Text, Text>) -> List<Text> 
 // Chooses the images that come back, and prints the plans of the mirror as it will be with them,
 // unless a mistake makes that unsafe.
 fn show_restore(options: Options, cold: Path) -> List<Image> {
+  claim never uses files except [files.read]
+  claim before choose(_, _, _) { read_inputs returned _ and stored.find_images returned _ }
+
+  // The report was printed, it keeps every new image, and all that it keeps has passed its checks.
+  claim if succeeds {
+    any report.preview(shown, _, _) returned text {
+      io.write_stdout(text) returned _ and any mirror.after_restore(_, _, _, _) returned after {
+        every _, plan in shown {
+          checksums.has_passed_after_restore(options.mirror.path(), cold, plan, after.sources)
+            and keeps_new_images(plan, after.sources)
+        }
+      }
+    }
+  }
+
   inputs = read_inputs(options)
   in_cold = read_cold_storage(options, cold, inputs.models)
   var all_returns = Map<Text, Return>(), returning = List<Image>()
   for name, model in inputs.models {
-    chosen = returns.choose(model, in_cold.get(name) else continue)
+    chosen = choose(model, in_cold.get(name) else continue)
     returning += chosen.fetched.values()
     all_returns[name] = chosen
   }
@@ -317,6 +344,19 @@ fn prune(options: Options, cold: Path) {
 }
 
 fn restore(options: Options, cold: Path) {
+  // The restorer locks the mirror, so it has to be opened before the images are chosen.
+  claim before show_restore(_, _) { Restorer.open returned _ }
+
+  // A refusal changes nothing, and the images that come back are the ones that were chosen.
+  claim before Restorer.finish_earlier_runs(_) { show_restore returned _ }
+  claim before Restorer.bring_back(_, images) {
+    any show_restore(_, _) returned shown { shown == images }
+  }
+
+  claim if succeeds {
+    any Restorer.bring_back(_, _) returned outcome { outcome.failed.is_empty() }
+  }
+
   copier = Restorer.open(options.mirror.path(), cold) catch e {
     fail Failure.bad_input(e.unquoted())
   }

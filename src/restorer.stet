@@ -24,6 +24,11 @@ pub fn Restorer.open(mirror: Path, cold: Path) -> Restorer {
 // An interrupted restore may have left a draft in any folder, even one that this run has nothing
 // for, or an image whose name a power cut could still undo. Returns a line for each failure.
 pub fn Restorer.finish_earlier_runs(self) -> List<Text> {
+  claim never uses files except [files.read, io.Folder.sync, io.Folder.remove]
+  claim before io.Folder.remove(folder, file, _) {
+    folder.name == @mirror.name and any draft_in(_) returned name { file == name }
+  }
+
   var lines = List<Text>()
   entries = {
     @mirror.sync()
@@ -48,6 +53,16 @@ pub fn Restorer.finish_earlier_runs(self) -> List<Text> {
 pub data Outcome { restored: List<Image> = [], failed: List<Failed> = [] }
 
 pub fn Restorer.bring_back(self, images: [Image]) -> Outcome {
+  claim never uses files except [Restorer.restore_image]
+
+  // Just these images are tried, and each ends up listed as restored or as failed.
+  claim before Restorer.restore_image(_, image) { images.has(image) }
+  claim every image in images { Restorer.restore_image(_, image) called }
+  claim every image in result.restored { Restorer.restore_image(_, image) returned _ }
+  claim every image in images {
+    result.restored.has(image) or result.failed.any(failed => failed.image == image)
+  }
+
   var outcome = Outcome {}
   for image in images {
     @restore_image(image) catch e {
@@ -67,6 +82,20 @@ pub fn Restorer.bring_back(self, images: [Image]) -> Outcome {
 }
 
 fn Restorer.restore_image(self, image: Image) {
+  claim never uses files except [
+    files.read,
+    io.Folder.make_folders,
+    io.Folder.remove_folder_if_empty,
+    Restorer.copy_image,
+  ]
+
+  claim if succeeds { Restorer.copy_image(_, image) returned _ }
+
+  // The only folder that's ever removed is one that the mirror didn't have.
+  claim before io.Folder.remove_folder_if_empty(parent, path, _) {
+    parent.name == @mirror.name and io.Folder.exists(_, path) returned false
+  }
+
   folder = folder_of(image.file)
   if @mirror.exists(folder) { return @copy_image(image) }
 
@@ -81,6 +110,41 @@ fn Restorer.restore_image(self, image: Image) {
 }
 
 fn Restorer.copy_image(self, image: Image) {
+  claim never uses files except [
+    files.read,
+    io.Folder.create_new,
+    fill,
+    io.Folder.rename_new,
+    io.Folder.remove,
+  ]
+
+  // Nothing is written, renamed or removed but a file that this call made in the mirror.
+  claim before io.Folder.create_new(folder, _, _, _, _) { folder.name == @mirror.name }
+  claim before fill(draft, _, _) {
+    any io.Folder.create_new(_, _, _, _, _) returned made { made.name == draft.name }
+  }
+
+  claim before io.Folder.remove(folder, file, _) {
+    folder.name == @mirror.name and io.Folder.create_new(_, file, _, _, _) returned _
+  }
+
+  // That file only gets the image's name once it's been filled, by a call that replaces nothing.
+  claim before io.Folder.rename_new(folder, from, to, durable, into) {
+    folder.name == @mirror.name
+      and into is none
+      and to == image.file
+      and durable
+      and any fill(draft, original, bytes) returned _ {
+        (any io.Folder.create_new(_, path, _, _, _) returned made {
+          path == from and made.name == draft.name
+        })
+          and cold_storage.was_opened(@cold, image.file, original)
+          and bytes == image.bytes
+      }
+  }
+
+  claim if succeeds { io.Folder.rename_new returned _ }
+
   // Someone may still be putting it in cold storage.
   if @cold.is_open_for_writing(image.file) == true { fail Problem.being_written }
 
@@ -99,6 +163,19 @@ fn Restorer.copy_image(self, image: Image) {
 // Makes the draft a durable copy of the original, and closes it. `bytes` is the size that the
 // original had when it was chosen and checked.
 fn fill(take draft: io.File, original: io.File, bytes: Size) {
+  claim never uses files except [
+    files.read,
+    io.File.add,
+    file_details.copy_permissions,
+    file_details.set_metadata,
+    io.File.sync,
+  ]
+
+  claim if succeeds {
+    (any io.File.size(file) returned size { file.name == old draft.name and size == bytes })
+      and any io.File.sync(file) returned _ { file.name == old draft.name }
+  }
+
   original.fail_if_changed(() => original.read_with(chunk => draft.add(chunk)))
   if draft.size() != bytes { fail original.error(:changed) }
 
