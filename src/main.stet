@@ -35,9 +35,12 @@ data Options {
   look_in: cli.File?,  // show which images routers need back from this folder
   restore_from: cli.File?,  // copy the images that routers need back from this folder
 }
-  where [move_to is not none, look_in is not none, restore_from is not none].count(
-    is_given => is_given
-  ) <= 1, "give only one of --move-to, --look-in and --restore-from"
+  where has_one_job(move_to, look_in, restore_from),
+    "give only one of --move-to, --look-in and --restore-from"
+
+fn has_one_job(first: cli.File?, second: cli.File?, third: cli.File?) -> Bool {
+  [first is not none, second is not none, third is not none].count(is_given => is_given) <= 1
+}
 
 Options is cli.Cli {
   mirror as "MIRROR",

@@ -33,6 +33,12 @@ test "it keeps its group if the user may give it that, and its mode in any case"
   expect found.mode == 0o664 and (found.group == 33) == is_root
 }
 
+test "it comes back to a disk that has no modes, or that takes root for nobody" {
+  if each(true, false) { Fs.fixed_mode = 0o755 } else { Fs.mapped_user = 65534 }
+  restore()
+  expect restored_file().read_all() == "abc".bytes
+}
+
 test "a file that has taken the image's name meanwhile isn't replaced" {
   Fs.files["mirror/m/1.bin"] = "upload"
   expect restore() fails io.Error { reason: :exists, .. }
