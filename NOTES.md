@@ -77,9 +77,14 @@ None.
 - A file that's in the place of a model's folder doesn't refuse a restore. That folder's images count
   as ones that couldn't be copied, as does one that's known to be open for writing, or that changes
   while it's copied.
+- If the disk fails just as a whole copy takes its name, the image may be back and still be named as
+  one that couldn't be copied.
 - An image comes back with its read, write and execute bits, whatever the umask, and with its ACL,
   group and owner if the user may give it those. Its time is that of the copy.
 - A copy is named `MODEL/.stepstone-partial` until it's whole. A restore removes every file of that
-  name that an interrupted one left, so its report and `--look-in`'s don't list them.
+  name that an interrupted one left, so its report and `--look-in`'s don't list them. If it
+  can't remove one, or can't sync a folder of the mirror, it goes on, and exits with 1.
 - A broken link in the mirror that leads to a returning image is reported as it will be afterward.
   If such a link would make another returning image needless, the restore is refused, for rule 10.
+  A link to an absolute path is only noticed if that begins with the mirror's real path, or with
+  the one on the command line.
