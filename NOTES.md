@@ -39,7 +39,8 @@ None.
 - A model's folder has to be directly in the mirror, so a model with a slash in its name has to be
   renamed in the tables before anything can move.
 - Models, versions and column names are compared without case, invisible characters or the spaces
-  around them. Any run of spaces inside one is a single space. Accents count, however they're stored.
+  around them. Any run of spaces inside one is a single space. Accents count, however they're
+  stored.
 - Tables are UTF-8, and may be separated by commas, semicolons, tabs or bars. Other columns and
   blank rows are ignored. Two routers with the same name both count.
 - A row that can't be understood stops the run, and so does an inventory with no rows.
@@ -51,32 +52,34 @@ None.
   signature files stay where they are, as do folders that end up empty. `lost+found` isn't read.
 - An upload that's cut off to nothing isn't an image, so its checksum isn't checked, and no route
   uses it.
-- A checksum file's `.sha256` is in lower case. ASCII spaces and blank lines may come before its sum,
-  but a byte-order mark may not. A folder, a pipe or a broken link of that name can't be read.
+- A checksum file's `.sha256` is in lower case. ASCII spaces and blank lines may come before its
+  sum, but a byte-order mark may not. A folder, a pipe or a broken link of that name can't be read.
 - An image that's a link is checked against the checksum file beside the link.
 - One refusal names both the images that fail their checksums and the models that have no folder.
 - A symbolic link never moves, and nor does the image that it leads to. A link that's named like an
-  image counts as one, at the size of its file. A link to a folder, or out of the mirror, stops the run.
+  image counts as one, at the size of its file. A link to a folder, or out of the mirror, stops the
+  run.
 - A symbolic link to a file that has several hard links keeps them all.
 - Cold storage can't be inside the mirror or contain it, and is never created.
 - If cold storage already has an identical file, the mirror's is just removed. If it has a different
   one, that image stays in the mirror. One image that can't move doesn't stop the others.
 - If a model's folder in cold storage can't be read or synced, nothing moves and the exit code is 1,
   since an interrupted run's moves into it may not be on the disk yet.
-- `--move-to` makes its own plan from the files as they are then, and prints it before anything moves.
+- `--move-to` makes its own plan from the files as they are then, and prints it before anything
+  moves.
 - An image that's known to be open for writing, or that changes while it's compared with its copy,
   stays in the mirror and counts as one that couldn't be moved.
-- A run waits while another is moving images out of the same mirror, or back into it. `--move-to` and
-  `--restore-from` also wait for a preview that's still printing, as into a pager.
+- A run waits while another is moving images out of the same mirror, or back into it. `--move-to`
+  and `--restore-from` also wait for a preview that's still printing, as into a pager.
 - A restore only reads the folders of models that have a router in service, and stops if it can't
   read one. It ignores empty files and symbolic links there, and versions that the mirror has. Two
   images of any other version stop it, even if no router needs that version.
 - A checksum file in cold storage is read as one in the mirror is, even through a link. It isn't
   copied back.
 - One refusal names both the images that fail their checksums and those whose paths are taken.
-- A file that's in the place of a model's folder doesn't refuse a restore. That folder's images count
-  as ones that couldn't be copied, as does one that's known to be open for writing, or that changes
-  while it's copied.
+- A file that's in the place of a model's folder doesn't refuse a restore. That folder's images
+  count as ones that couldn't be copied, as does one that's known to be open for writing, or that
+  changes while it's copied.
 - If the disk fails just as a whole copy takes its name, the image may be back and still be named as
   one that couldn't be copied.
 - An image comes back with its read, write and execute bits, whatever the umask, and with its ACL,
