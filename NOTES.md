@@ -1,14 +1,19 @@
 # Notes
 
 ## Open questions about the spec
-None.
+- Should another model's mistakes stop `--model NAME --move-to`? Its ticket says that the run looks
+  only at that model, but doesn't lift rule 7, so the rule is kept. If an image would leave, the
+  move is refused while any router in service has no folder, since that may be NAME misspelled, or
+  while an image that any model's plan keeps fails its checksum. A preview, and a move with nothing
+  to move, look only at NAME.
 
 ## Rules that must always hold
 1. A router that could reach its target version before pruning still can afterward.
 2. A router's installed image stays, if the mirror has it.
 3. A router with an unknown version protects all the images for its model. So does a router in
    service that can't reach its target.
-4. Every image that stays has a named reason, and none stays that no router or link depends on.
+4. Every image that stays has a named reason, and none stays that no router or link depends on. With
+   `--model`, this is only about that model's images.
 5. No image is ever lost: whatever fails, it's whole in the mirror or in cold storage, and nothing
    in cold storage is overwritten. Uploads must take the mirror's lock for this to cover them.
 6. A preview changes nothing.
@@ -20,6 +25,8 @@ None.
    it, and can reach its target if the two together gave it a route.
 10. Pruning straight after a successful restore, with the same tables, sends none of the restored
     images away.
+11. With `--model`, nothing outside that model's folder leaves the mirror.
+12. A successful move takes exactly the images that its report printed as leaving.
 
 ## Other rules
 - A version is unknown if it's blank, `?` or `unknown`, or if neither the mirror nor the upgrade
@@ -64,7 +71,12 @@ None.
 - If cold storage already has an identical file, the mirror's is just removed. If it has a different
   one, that image stays in the mirror. One image that can't move doesn't stop the others.
 - If a model's folder in cold storage can't be read or synced, nothing moves and the exit code is 1,
-  since an interrupted run's moves into it may not be on the disk yet.
+  since an interrupted run's moves into it may not be on the disk yet. With `--model`, only that
+  model's folder counts.
+- `--model` covers every folder whose name compares as NAME does, such as both `wdr` and `WDR`. An
+  empty folder is enough. A link elsewhere in the mirror still keeps the image that it leads to.
+- With `--model`, another model's image that no router or link needs isn't checked against its
+  checksum, though it stays.
 - `--move-to` makes its own plan from the files as they are then, and prints it before anything
   moves.
 - An image that's known to be open for writing, or that changes while it's compared with its copy,
