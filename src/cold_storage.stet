@@ -1,8 +1,8 @@
 // Moves images from the mirror to the same paths in cold storage. Nothing else removes an image.
 import file_details
 import io
-import ./mirror { below, repair_folder }
-import ./models { Image }
+import ./mirror { Scope, below, repair_folder }
+import ./models { Image, canonical }
 import ./plans { Plan }
 
 const chunk_bytes = 1 << 20
@@ -80,10 +80,11 @@ pub fn Mover.carry_out(self, plan: Plan, edit outcome: Outcome) {
 }
 
 // An earlier run may have stopped between a move and its sync, and a power cut could still undo it.
-pub fn Mover.sync_earlier_moves(self) {
+pub fn Mover.sync_earlier_moves(self, scope: Scope) {
   for entry in @mirror.list() {
     if entry.stat.kind == :folder
         and entry.name != repair_folder
+        and scope.has_model(canonical(entry.name))
         and @cold.stat(entry.name)?.kind == :folder {
       @cold.sync(entry.name)
       @mirror.sync(entry.name)

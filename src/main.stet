@@ -1,12 +1,13 @@
 // stepstone MIRROR INVENTORY UPGRADES [--move-to COLD | --look-in COLD | --restore-from COLD]
+// stepstone MIRROR INVENTORY UPGRADES --model NAME [--move-to COLD]
 import cli
 import io
 import printf
 import system
 import ./checksums
 import ./cold_storage { Mover }
-import ./mirror
-import ./models { Image, Images, Models }
+import ./mirror { Scope }
+import ./models { Image, Images, Models, canonical }
 import ./plans { Plan }
 import ./report
 import ./restorer { Restorer }
@@ -34,9 +35,13 @@ data Options {
   move_to: cli.File?,  // move the images that can leave to this folder, and don't just list them
   look_in: cli.File?,  // show which images routers need back from this folder
   restore_from: cli.File?,  // copy the images that routers need back from this folder
+  model: List<Text>,  // preview or move only this model's images
 }
   where has_one_job(move_to, look_in, restore_from),
-    "give only one of --move-to, --look-in and --restore-from"
+    "give only one of --move-to, --look-in and --restore-from",
+    model.size <= 1, "give --model only once",
+    model.is_empty() or (look_in is none and restore_from is none),
+    "--model can't be used with --look-in or --restore-from"
 
 fn has_one_job(first: cli.File?, second: cli.File?, third: cli.File?) -> Bool {
   [first is not none, second is not none, third is not none].count(is_given => is_given) <= 1
@@ -48,7 +53,13 @@ Options is cli.Cli {
   upgrades as "UPGRADES",
   move_to as "--move-to COLD",
   look_in as "--look-in COLD",
-  restore_from as "--restore-from COLD"
+  restore_from as "--restore-from COLD",
+  model as "--model NAME"
+}
+
+// `model` is a list since cli would take the last of a repeated option, and not refuse it.
+fn Options.scope(self) -> Scope {
+  if @model.first() is some(name) { :model(canonical(name)) } else { :whole_mirror }
 }
 
 // The ways that a run can fail. Each one holds the message for the user.
@@ -114,7 +125,13 @@ fn missing_folders(inputs: Inputs) -> List<Text> {
   lines
 }
 
-// Plans every model, and prints the plans unless a mistake makes them unsafe.
+fn make_plans(chosen: Models) -> Map<Text, Plan> {
+  var all_plans = Map<Text, Plan>()
+  for name, model in chosen { all_plans[name] = plans.make(model) }
+  all_plans
+}
+
+// Plans the models in the run's scope, and prints the plans unless a mistake makes them unsafe.
 fn show_plans(options: Options) -> Map<Text, Plan> {
   claim never uses files except [files.read]
   claim before plans.make(_, _) { read_inputs returned _ }
@@ -143,14 +160,24 @@ fn show_plans(options: Options) -> Map<Text, Plan> {
   }
 
   inputs = read_inputs(options)
-  var all_plans = Map<Text, Plan>()
-  for name, model in inputs.models { all_plans[name] = plans.make(model) }
+  if options.model.first() is some(name) and not inputs.listing.folders.has(canonical(name)) {
+    fail Failure.bad_input("the mirror has no folder for the model \"{name}\"")
+  }
 
+  scope = options.scope()
+  all_plans = make_plans(inputs.models.filter((name, _) => scope.has_model(name)))
   var mistakes = checksums.failures(options.mirror.path(), all_plans)
-  if options.move_to is not none { mistakes += missing_folders(inputs) }
+
+  // A mistake in any model stops an image from leaving, even if the run is only for another one.
+  if options.move_to is not none
+      and (scope is :whole_mirror or all_plans.any((_, plan) => not plan.leaving().is_empty())) {
+    other_plans = make_plans(inputs.models.filter((name, _) => not scope.has_model(name)))
+    mistakes += checksums.failures(options.mirror.path(), other_plans) + missing_folders(inputs)
+  }
+
   if not mistakes.is_empty() { fail Failure.mistakes(mistakes) }
 
-  print(report.preview(all_plans, inputs.listing.others))
+  print(report.preview(all_plans, inputs.listing.others.filter(file => scope.has_file(file))))
   all_plans
 }
 
@@ -245,9 +272,7 @@ fn show_restore(options: Options, cold: Path) -> List<Image> {
     })
   }
 
-  var all_plans = Map<Text, Plan>()
-  for name, model in after.models { all_plans[name] = plans.make(model) }
-
+  all_plans = make_plans(after.models)
   mistakes = checksums.failures_after_restore(mirror_path, cold, all_plans, after.sources)
     + taken_paths(mirror_path, returning)
     + needless(all_plans, after.sources)
@@ -324,7 +349,7 @@ fn prune(options: Options, cold: Path) {
     })
   }
 
-  mover.sync_earlier_moves() catch e { fail Failure.not_moved(e.unquoted()) }
+  mover.sync_earlier_moves(options.scope()) catch e { fail Failure.not_moved(e.unquoted()) }
 
   var outcome = cold_storage.Outcome {}
   all_plans = show_plans(options)

@@ -987,6 +987,246 @@ test "a run takes only one of the options that name cold storage" with scenarios
   })
 }
 
+// What follows prunes one model at a time.
+
+// One model's name begins with another's, and one folder isn't spelled as its model is.
+fn with_four_models(scene: fn()) {
+  scenarios.run(main, autostart: false, () => {
+    for (file, size) in [
+      ("wdr/1.bin", 4),
+      ("wdr/2.bin", 6),
+      ("wdr/3.bin", 3),
+      ("wdr/4.bin", 5),
+      ("wdr-v2/1.bin", 7),
+      ("wdr-v2/2.bin", 8),
+      ("wdr-v2/3.bin", 9),
+      ("apu/1.bin", 2),
+      ("apu/2.bin", 10),
+      ("Nano M5/1.bin", 11),
+      ("Nano M5/2.bin", 12),
+      ("index.html", 2),
+      ("wdr/notes.txt", 1),
+      ("wdr/old/0.bin", 1),
+      ("wdr-v2/notes.txt", 1),
+    ] {
+      write_file("mirror/{file}", "x".repeat(size))
+    }
+
+    steps = "wdr,1,2\nwdr,1,3\nwdr,2,4\nwdr,3,4\nwdr-v2,2,3\napu,1,2\nnano m5,1,2\n"
+    write_file("upgrades.csv", "model,from,to\n{steps}")
+    write_file("routers.csv", four_routers)
+    write_file("cold/.keep", "")
+    scene()
+  })
+}
+
+const four_routers = """
+  router,model,version,target,status
+  Gurb,wdr,1,4,
+  Vic,wdr-v2,2,3,
+  Seva,apu,?,2,
+  Tona,nano m5,1,2,retired
+
+  """
+
+const wdr_preview = """
+  wdr
+    keep   wdr/1.bin (4 B)
+             installed on Gurb
+    leave  wdr/2.bin (6 B)
+    keep   wdr/3.bin (3 B)
+             stepping stone for Gurb
+    keep   wdr/4.bin (5 B)
+             target of Gurb
+    route  1 > 3 > 4 for Gurb
+
+  Not images, so left alone
+    wdr/notes.txt
+    wdr/old/0.bin
+
+  Staying: 3 images, 12 B. Leaving: 1 image, 6 B.
+
+  """
+
+const wdr_move = "{wdr_preview}Moved to cold storage: 1 image, 6 B.\n"
+
+const apu_preview = """
+  apu
+    keep   apu/1.bin (2 B)
+             protected by the unknown version of Seva
+    keep   apu/2.bin (10 B)
+             protected by the unknown version of Seva
+
+  Warnings
+    apu: Seva has an unknown version
+
+  Staying: 2 images, 12 B. Leaving: 0 images, 0 B.
+
+  """
+
+// Expects the command to print this, and to move just these files to cold storage.
+fn expect_moved(command: Str, stdout: Str, files: [Text]) {
+  var expected = all_files()
+  for file in files {
+    expected["cold/{file}"] = expected.swap_remove("mirror/{file}") else panic("{file}")
+  }
+
+  expect run_command(command) == CommandResult { stdout } and all_files() == expected
+}
+
+test "a model's preview has only its own images, files, warnings and totals" with scenarios {
+  with_four_models(() => {
+    expect_moved("{inputs} --model wdr", wdr_preview, [])
+    expect_moved("{inputs} --model apu", apu_preview, [])
+  })
+}
+
+test "a model's move leaves the other models' images, needed or not" with scenarios {
+  with_four_models(() => {
+    expect_moved("{inputs} --model ' WDR ' --move-to cold", wdr_move, ["wdr/2.bin"])
+    stdout = """
+      nano m5
+        leave  Nano M5/1.bin (11 B)
+        leave  Nano M5/2.bin (12 B)
+
+      apu
+        keep   apu/1.bin (2 B)
+                 protected by the unknown version of Seva
+        keep   apu/2.bin (10 B)
+                 protected by the unknown version of Seva
+
+      wdr-v2
+        leave  wdr-v2/1.bin (7 B)
+        keep   wdr-v2/2.bin (8 B)
+                 installed on Vic
+        keep   wdr-v2/3.bin (9 B)
+                 target of Vic
+        route  2 > 3 for Vic
+
+      wdr
+        keep   wdr/1.bin (4 B)
+                 installed on Gurb
+        keep   wdr/3.bin (3 B)
+                 stepping stone for Gurb
+        keep   wdr/4.bin (5 B)
+                 target of Gurb
+        route  1 > 3 > 4 for Gurb
+
+      Not images, so left alone
+        index.html
+        wdr-v2/notes.txt
+        wdr/notes.txt
+        wdr/old/0.bin
+
+      Warnings
+        apu: Seva has an unknown version
+
+      Staying: 7 images, 41 B. Leaving: 3 images, 30 B.
+
+      """
+
+    expect run_command(inputs) == CommandResult { stdout }
+  })
+}
+
+test "a model with no router in service loses all its images" with scenarios {
+  with_four_models(() => {
+    stdout = """
+      nano m5
+        leave  Nano M5/1.bin (11 B)
+        leave  Nano M5/2.bin (12 B)
+
+      Staying: 0 images, 0 B. Leaving: 2 images, 23 B.
+      Moved to cold storage: 2 images, 23 B.
+
+      """
+
+    expect_moved("{pruning} --model 'nano m5'", stdout, ["Nano M5/1.bin", "Nano M5/2.bin"])
+  })
+}
+
+test "--model needs a folder directly in the mirror, though an empty one will do" with scenarios {
+  with_four_models(() => {
+    command = each(inputs, pruning)
+    write_file("routers.csv", "{four_routers}Olost,edge,1,2,")
+    for name in ["wrd", "Edge", "old", "wdr/old", "index.html", ""] {
+      expect refusal_of("{command} --model '{name}'")
+        == "stepstone: the mirror has no folder for the model \"{name}\"\n"
+    }
+
+    scenarios.main_host().run_function(() => io.make_folders("mirror/Old"))
+    write_file("mirror/old", "This has the model's name, but isn't in its folder.")
+    expect_moved("{inputs} --model old", "Staying: 0 images, 0 B. Leaving: 0 images, 0 B.\n", [])
+  })
+}
+
+test "--model can't be repeated, or used to bring images back" with scenarios {
+  with_four_models(() => {
+    more =
+      each("--model wdr", "--model apu --move-to cold", "--look-in cold", "--restore-from cold")
+    expect refusal_of("{inputs} --model wdr {more}").contains("--model")
+  })
+}
+
+test "another model's input that can't be understood still stops the run" with scenarios {
+  with_four_models(() => {
+    (file, contents, named) = each(
+      ("routers.csv", four_routers.replace("?,2,", "?,2,broken"), "broken"),
+      ("upgrades.csv", "model,from,to\napu,1,", "blank"),
+      ("mirror/apu/1.img", "again", "apu/1.img"),
+    )
+
+    write_file(file, contents)
+    expect refusal_of("{each(inputs, pruning)} --model wdr").contains(named)
+  })
+}
+
+// If Olost is really a wdr, then the image that would leave is the one that it runs.
+test "another model's mistake stops an image from leaving, and stops nothing else" with scenarios {
+  with_four_models(() => {
+    (file, contents, named) = each(
+      ("routers.csv", "{four_routers}Olost,wrd,2,4,", "wrd: the mirror has no folder"),
+      ("mirror/wdr-v2/3.bin.sha256", "0".repeat(64), "wdr-v2/3.bin: it doesn't match"),
+    )
+
+    write_file(file, contents)
+    expect refusal_of("{pruning} --model wdr").contains(named)
+    expect_moved("{inputs} --model wdr", wdr_preview, [])
+    expect_moved(
+      "{pruning} --model apu",
+      "{apu_preview}Moved to cold storage: 0 images, 0 B.\n",
+      [],
+    )
+  })
+}
+
+test "without --model, a missing folder stops even a move that has nothing to move" with scenarios {
+  with_wdr3600("Gurb,wdr3600,?,23.05,\nVic,wdr360,15.05,23.05,", () => {
+    expect refusal_of(pruning).contains("wdr360: the mirror has no folder")
+  })
+}
+
+test "a model's own checksums stop any run for it" with scenarios {
+  with_four_models(() => {
+    model = each("wdr", "apu")
+    write_file("mirror/{model}/1.bin.sha256", "0".repeat(64))
+    expect refusal_of("{each(inputs, pruning)} --model {model}")
+      == "stepstone: {model}/1.bin: it doesn't match its checksum\n"
+  })
+}
+
+test "another model's needless image isn't checked, and its cold folder isn't opened"
+    with scenarios {
+  with_four_models(() => {
+    write_file("mirror/wdr-v2/1.bin.sha256", "0".repeat(64))
+    write_file("cold/Nano M5/0.bin", "x")
+    scenarios.main_host().run_function(() => file_details.chmod("cold/Nano M5", 0))
+    expect_moved("{pruning} --model wdr", wdr_move, ["wdr/2.bin"])
+    expect run_command("{pruning} --model 'nano m5'")
+      == CommandResult { exit_code: 1, stderr: "stepstone: cold/Nano M5: access is denied\n" }
+  })
+}
+
 // What follows takes networks that are drawn at random from their files to the end of a run.
 
 fn with_network(seed: Int, scene: fn(Network)) {
