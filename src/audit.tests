@@ -89,6 +89,16 @@ pub fn check_preview(network: Network, preview: Str) {
   expect statements_in(preview).sorted() == true_statements(network, routes).sorted()
 }
 
+// What a run with --model is about. Every link is kept, since one may lead to this model's image.
+pub fn part_for(network: Network, model: Str) -> Network {
+  Network {
+    ..network,
+    images: network.images.filter(image => image.model == model),
+    others: network.others.filter((path, _) => path.lower_ascii().starts_with("{model}/")),
+    routers: network.routers.filter(router => router.model == model),
+  }
+}
+
 fn routes_in(preview: Str) -> Routes {
   var routes: Routes = Map()
   for line in preview.lines() {

@@ -1227,6 +1227,13 @@ test "another model's needless image isn't checked, and its cold folder isn't op
   })
 }
 
+test "two volunteers' runs at once act as if one ran after the other" with scenarios {
+  with_four_models(() => {
+    other = each("{pruning} --model wdr-v2", "{pruning} --model wdr", pruning, inputs)
+    check_concurrent("{pruning} --model wdr", other)
+  })
+}
+
 // What follows takes networks that are drawn at random from their files to the end of a run.
 
 fn with_network(seed: Int, scene: fn(Network)) {
@@ -1351,6 +1358,50 @@ test "the drawn networks bring out every kind of line in a preview" with scenari
   expect missing_folders >= 3
   expect previews.lines().count(line => line.count(" > ") >= 3) >= 10
   expect previews.lines().count(line => line.contains("stone for") and line.contains(", ")) >= 10
+}
+
+// Prunes a drawn network's models one by one, and returns how many images left.
+fn check_each_model(seed: Int) -> Int {
+  var moved = 0
+  with_network(seed, network => {
+    make_missing_folders(network)
+    whole = run_command(inputs).stdout
+    for model in networks.model_names {
+      part = audit.part_for(network, model)
+      option = "--model ' {model.upper_ascii()}'"
+      if part.images.is_empty() and part.others.is_empty() and part.routers.is_empty() {
+        expect refusal_of("{pruning} {option}").contains(model.upper_ascii())
+        continue
+      }
+
+      preview = run_command("{inputs} {option}").stdout
+      audit.check_preview(part, preview)
+
+      leavers = part.images.filter(image => preview.contains("  leave  {image.path()} ("))
+      expect leavers == part.images.filter(image => whole.contains("  leave  {image.path()} ("))
+      expect_moved(
+        "{pruning} {option}",
+        "{preview}Moved to cold storage: {audit.total(leavers)}.\n",
+        leavers.map(image => image.path()),
+      )
+
+      expect audit.is_safe(network, network.images.filter(image => image.is_in_mirror()))
+      moved += leavers.size
+    }
+  })
+
+  moved
+}
+
+test "on any network, a model's report is true, and just its leaving images move" (seed: u32)
+    with scenarios {
+  _ = check_each_model(seed)
+}
+
+test "the drawn networks have plenty to move, one model at a time" with scenarios {
+  var moved = 0
+  for seed in 0..20 { moved += check_each_model(seed) }
+  expect moved >= 40
 }
 
 // Puts most of a drawn network's images in cold storage, restores, and returns how many came

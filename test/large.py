@@ -72,6 +72,18 @@ before = images_in("mirror")
 preview = run()
 assert "hard: there were too many routes" in preview
 assert images_in("mirror") == before
+
+# One model's images leave, and are put back for the run on the whole mirror.
+leaving = [line.split()[1] for line in preview.splitlines() if line.startswith("  leave  ")]
+chosen = leaving[-1].split("/")[0]
+part = run("--model", chosen)
+assert part.split("\n\n")[0] in preview.split("\n\n")
+assert run("--model", chosen, "--move-to", "cold").startswith(part)
+moved = {f"{model}/{version}.bin" for model, version in before - images_in("mirror")}
+assert moved == {file for file in leaving if file.startswith(f"{chosen}/")}
+for file in moved:
+    os.rename(f"cold/{file}", f"mirror/{file}")
+
 assert run("--move-to", "cold").startswith(preview)
 
 after, cold = images_in("mirror"), images_in("cold")
