@@ -126,9 +126,33 @@ fn missing_folders(inputs: Inputs) -> List<Text> {
 }
 
 fn make_plans(chosen: Models) -> Map<Text, Plan> {
+  claim every name, _ in result { chosen.has(name) }
+  claim every name, model in chosen {
+    result.get(name) is some(plan) and identical(plan.model, model)
+  }
+
   var all_plans = Map<Text, Plan>()
   for name, model in chosen { all_plans[name] = plans.make(model) }
   all_plans
+}
+
+spec fn Options.covers(self, name: Text) -> Bool {
+  every given in @model { name == canonical(given) }
+}
+
+spec fn keeps_everything(plan: Plan) -> Bool {
+  every version, _ in plan.model.images { plan.kept.has(version) }
+}
+
+// Every model has a plan whose images have passed their checks, whether or not it's printed.
+spec fn Inputs.has_passed_everywhere(self, mirror_path: Path) -> Bool {
+  every name, model in @models {
+    any make_plans(_) returned made {
+      made.get(name) is some(plan)
+        and identical(plan.model, model)
+        and checksums.has_passed(mirror_path, plan)
+    }
+  }
 }
 
 // Plans the models in the run's scope, and prints the plans unless a mistake makes them unsafe.
@@ -143,13 +167,24 @@ fn show_plans(options: Options) -> Map<Text, Plan> {
     }
   }
 
+  // With --model, there's a plan for that model alone. Without it, there's one for each.
+  claim if succeeds {
+    every read_inputs(_) returned inputs {
+      every name, _ in inputs.models { result.has(name) == options.covers(name) }
+    }
+  }
+
   // A preview may go on without a folder, but no run goes on with an image that fails its checksum.
   claim if succeeds {
     every _, plan in result { checksums.has_passed(options.mirror.path(), plan) }
   }
 
-  claim if succeeds and options.move_to is not none {
-    every read_inputs(_) returned inputs { inputs.has_every_folder() }
+  // A move answers for the whole mirror, unless it's for one model that has nothing to move.
+  claim if succeeds
+      and options.move_to is not none
+      and (options.model.is_empty() or any _, plan in result { not keeps_everything(plan) }) {
+    (every read_inputs(_) returned inputs { inputs.has_every_folder() })
+      and any read_inputs(_) returned inputs { inputs.has_passed_everywhere(options.mirror.path()) }
   }
 
   // The plans that it returns are the ones that it printed, in full.
@@ -173,6 +208,12 @@ fn show_plans(options: Options) -> Map<Text, Plan> {
       and (scope is :whole_mirror or all_plans.any((_, plan) => not plan.leaving().is_empty())) {
     other_plans = make_plans(inputs.models.filter((name, _) => not scope.has_model(name)))
     mistakes += checksums.failures(options.mirror.path(), other_plans) + missing_folders(inputs)
+    prove every name, model in inputs.models {
+      all_plans.get(name) is some(plan) and identical(plan.model, model)
+        or other_plans.get(name) is some(plan) and identical(plan.model, model)
+    }
+
+    prove if mistakes.is_empty() { inputs.has_passed_everywhere(options.mirror.path()) }
   }
 
   if not mistakes.is_empty() { fail Failure.mistakes(mistakes) }
@@ -312,12 +353,25 @@ fn prune(options: Options, cold: Path) {
   // A run never builds on an earlier move that a power cut could still undo.
   claim before show_plans(_) { Mover.sync_earlier_moves returned _ }
 
-  // Nothing moves while a router in service has no folder for its model.
-  claim before Mover.carry_out(_, _, _) {
-    read_inputs returned _ and every read_inputs(_) returned inputs { inputs.has_every_folder() }
+  // Nothing moves while a router in service has no folder for its model, or until every image
+  // that's needed, of any model, has passed its check. That holds with --model too.
+  claim before Mover.carry_out(_, plan, _) {
+    if options.model.is_empty() or not keeps_everything(plan) {
+      (every read_inputs(_) returned inputs { inputs.has_every_folder() })
+        and any read_inputs(_) returned inputs {
+          inputs.has_passed_everywhere(options.mirror.path())
+        }
+    }
   }
 
-  // Nor does anything move until every image that stays, of any model, has passed its check.
+  // With --model, only that model's images leave.
+  claim before Mover.carry_out(_, plan, _) {
+    any read_inputs(_) returned inputs {
+      any name, model in inputs.models { options.covers(name) and plan.model == model }
+    }
+  }
+
+  // Nothing moves until every image that's printed as staying has passed its check.
   claim before Mover.carry_out(_, _, _) {
     any show_plans(_) returned shown {
       every _, plan in shown { checksums.has_passed(options.mirror.path(), plan) }
