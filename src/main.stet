@@ -35,12 +35,11 @@ data Options {
   move_to: cli.File?,  // move the images that can leave to this folder, and don't just list them
   look_in: cli.File?,  // show which images routers need back from this folder
   restore_from: cli.File?,  // copy the images that routers need back from this folder
-  model: List<Text>,  // preview or move only this model's images
+  model: Text?,  // preview or move only this model's images
 }
   where has_one_job(move_to, look_in, restore_from),
     "give only one of --move-to, --look-in and --restore-from",
-    model.size <= 1, "give --model only once",
-    model.is_empty() or (look_in is none and restore_from is none),
+    model is none or (look_in is none and restore_from is none),
     "--model can't be used with --look-in or --restore-from"
 
 fn has_one_job(first: cli.File?, second: cli.File?, third: cli.File?) -> Bool {
@@ -57,9 +56,21 @@ Options is cli.Cli {
   model as "--model NAME"
 }
 
-// `model` is a list since cli would take the last of a repeated option, and not refuse it.
+// cli takes the last of a repeated option. It can refuse repeats, but only of every option at once.
+fn read_options() -> Options {
+  options = cli.read<Options>("stepstone")
+  var count = 0
+  for word in Env.args() {
+    if word == "--" { break }
+    if word.cut('=').0 == "--model" { count += 1 }
+  }
+
+  if count > 1 { fail cli.invalid("stepstone", "give --model only once") }
+  options
+}
+
 fn Options.scope(self) -> Scope {
-  if @model.first() is some(name) { :model(canonical(name)) } else { :whole_mirror }
+  if @model is some(name) { :model(canonical(name)) } else { :whole_mirror }
 }
 
 // The ways that a run can fail. Each one holds the message for the user.
@@ -137,7 +148,7 @@ fn make_plans(chosen: Models) -> Map<Text, Plan> {
 }
 
 spec fn Options.covers(self, name: Text) -> Bool {
-  every given in @model { name == canonical(given) }
+  if @model is some(given) { name == canonical(given) }
 }
 
 spec fn keeps_everything(plan: Plan) -> Bool {
@@ -182,7 +193,7 @@ fn show_plans(options: Options) -> Map<Text, Plan> {
   // A move answers for the whole mirror, unless it's for one model that has nothing to move.
   claim if succeeds
       and options.move_to is not none
-      and (options.model.is_empty() or any _, plan in result { not keeps_everything(plan) }) {
+      and (options.model is none or any _, plan in result { not keeps_everything(plan) }) {
     (every read_inputs(_) returned inputs { inputs.has_every_folder() })
       and any read_inputs(_) returned inputs { inputs.has_passed_everywhere(options.mirror.path()) }
   }
@@ -195,7 +206,7 @@ fn show_plans(options: Options) -> Map<Text, Plan> {
   }
 
   inputs = read_inputs(options)
-  if options.model.first() is some(name) and not inputs.listing.folders.has(canonical(name)) {
+  if options.model is some(name) and not inputs.listing.folders.has(canonical(name)) {
     fail Failure.bad_input("the mirror has no folder for the model \"{name}\"")
   }
 
@@ -356,7 +367,7 @@ fn prune(options: Options, cold: Path) {
   // Nothing moves while a router in service has no folder for its model, or until every image
   // that's needed, of any model, has passed its check. That holds with --model too.
   claim before Mover.carry_out(_, plan, _) {
-    if options.model.is_empty() or not keeps_everything(plan) {
+    if options.model is none or not keeps_everything(plan) {
       (every read_inputs(_) returned inputs { inputs.has_every_folder() })
         and any read_inputs(_) returned inputs {
           inputs.has_passed_everywhere(options.mirror.path())
@@ -503,7 +514,7 @@ fn report_mistakes(lines: [Text]) -> u8 {
 }
 
 fn main() -> u8 {
-  options = cli.read<Options>("stepstone") catch e { return cli.report(e) }
+  options = read_options() catch e { return cli.report(e) }
   run(options) catch failure {
     return match failure {
       :not_moved(message) | :not_restored(message) => report_error(1, message)

@@ -1168,6 +1168,22 @@ test "--model can't be repeated, or used to bring images back" with scenarios {
   })
 }
 
+test "a repeated --model is refused in either form, and the help doesn't offer it" with scenarios {
+  with_four_models(() => {
+    expect refusal_of("--model=apu {pruning} {each("--model=wdr", "--model wdr")}")
+      .contains("give --model only once")
+    expect not run_command("--help").stdout.contains("repeated")
+
+    // A file's name isn't the option, and other options can still be repeated.
+    write_file("--model", four_routers)
+    expect_moved(
+      "--move-to x --move-to cold --model=wdr -- mirror --model upgrades.csv",
+      wdr_move,
+      ["wdr/2.bin"],
+    )
+  })
+}
+
 test "another model's input that can't be understood still stops the run" with scenarios {
   with_four_models(() => {
     (file, contents, named) = each(
