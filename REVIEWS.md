@@ -82,3 +82,98 @@ These follow the rules as they're written, but could hurt a user. I saw each one
   that folder, every later run is refused, since the link now leads to a folder.
 - **A model's folder in cold storage that's a symbolic link is passed over.** The restore exits with
   0 and brings back nothing. Its warning says only that the mirror lacks the image.
+
+## 2027-01-07, a second review, of 063d312
+The code is as it was for the review above, so I looked elsewhere, and don't repeat its findings. I
+found four more bugs. None loses an image. Each case starts as those above do.
+
+### What I tried
+- The mirror, a model's folder or cold storage being replaced while a run waits for the lock.
+- 8,000 drawn mirrors with working, broken and chained links, whose paths were spelled in many ways.
+  I compared each restore with the next preview and the next move. Only links like those in bugs 2
+  and 3 gave trouble.
+- Links and hard links in cold storage where an image would go, and links from the mirror into it.
+- Ctrl-C, SIGTERM and SIGHUP during a move to another disk, a limit on file size, 1,500 images with
+  only 64 open files allowed, a 5 GB image, and odd or 255-byte names. All held.
+- Tables given twice over, short rows, empty options, and files that only look like images.
+- Models with hundreds or thousands of versions. A preview took 15 seconds for 3,000 versions and
+  500 routers with mixed targets, and 16 to 25 seconds for 40,000 routers of one model with 365 to
+  1,000 versions. A real network is unlikely to have either.
+- I ran only as root, and didn't try NFS, a real mount or a power cut.
+
+### Bugs, worst first
+**1. If the mirror is replaced while a run waits, the run changes the old copy, and says that all
+went well.** The upload here takes the lock, as README.md asks, and keeps the old copy as a backup.
+
+    flock mirror sh -c 'sleep 2; cp -a mirror new; mv mirror old; mv new mirror' &
+    sleep 1
+    run --move-to cold
+
+- Right: 18.06.bin and 21.02.bin leave `mirror`, or the run fails. `old` doesn't change. By rule 12
+  of NOTES.md, a successful move takes exactly the images that it printed as leaving.
+- Seen: exit 0, and `Moved to cold storage: 2 images, 108 B.` Both are still in `mirror`, and were
+  taken out of `old`. It's the same if `mirror` is a link that the upload points at a new folder.
+- A restore does likewise, against rule 9. It prints `Restored from cold storage: 1 image, 54 B.`
+  and exits with 0, but Tona-Castell's recovery image is in `old`, and the mirror still lacks it.
+
+**2. One broken link can stop every restore, with a message that points elsewhere.** Its path has a
+doubled slash, as a script writes when its variable ends in one. It has nothing to do with the image
+that's needed.
+
+    run --move-to cold
+    sed -i s/retired/active/ routers.csv
+    top=$PWD/mirror/
+    ln -s $top/nanostation-m5/gone.bin mirror/nanostation-m5/latest
+    run --restore-from cold
+
+- Right: 21.02.bin comes back, and the link is listed and left alone. That's what happens with a
+  single slash, and previews and moves accept the link as it is.
+- Seen: exit 2, and only `stepstone: mirror: access is denied`, even as root. `--look-in` says the
+  same. The permissions are fine, and nothing names the link.
+
+**3. A restored image can leave at the very next pruning,** if a broken link's path goes into and
+out of a folder that the restore makes.
+
+    mkdir cold/old cold/wdr3600 && echo image > cold/old/1.bin
+    sed -i 's/^Vic.*/Old,old,1,1,active/' routers.csv
+    mv mirror/wdr3600/19.07.bin cold/wdr3600
+    ln -sf ../old/../old/1.bin mirror/wdr3600/18.06.bin
+    run --restore-from cold
+    run --move-to cold
+
+- Right: the restore is refused, as it is if the link is written `../old/1.bin`. Rule 10 says that
+  pruning sends no restored image away. The only exception in NOTES.md is for absolute paths.
+- Seen: the restore exits with 0, fetches 19.07.bin, and lists the link as not an image. The move
+  then counts the link as an image, and sends 19.07.bin away again.
+
+**4. A router with no route changes the routes that are printed for the others.** No image moves
+because of it.
+
+    echo Typo,wdr3600,18.06,23.5,active >> routers.csv
+    run
+
+- Right: Gurb-Església's route is still `15.05 > 19.07 > 23.05`. NOTES.md says "A router with no
+  route doesn't change the others' routes". It may be that sentence that's wrong.
+- Seen: `15.05 > 18.06 > 23.05`.
+
+### For the owner to decide
+These follow the rules as they're written, but could hurt a user. I saw each one.
+- **A restore can switch off the refusal for a model with no folder.** Prune, make Tona-Castell
+  active, and rename `mirror/wdr3600` to `tl-wdr3600`. `--move-to` refuses, as it should. A restore
+  then makes a new `wdr3600` for one image, and the next move empties `tl-wdr3600`, installed images
+  and all. It warns, but exits with 0.
+- **Checksums that are kept another way are passed over, with no warning.** That goes for one
+  `sha256sums` file for a folder, as OpenWrt publishes, and for a `.sha256` that's beside a link's
+  file and not beside the link. With 18.06.bin and 21.02.bin cut to one byte, the good 19.07.bin
+  left.
+- **Any file that's named like an image leaves, with no warning.** `wdr3600/23.05-factory.bin`,
+  `wdr3600/u-boot.bin` and `backups/config.tar.gz` all did. A recovery may need the first two.
+- **An inventory in which every router is retired empties the mirror,** with no warning, though one
+  with no rows is refused for that very reason.
+- **A cut-off image goes to cold storage unchecked, and can then block a restore.** Being small,
+  18.06.bin was chosen and failed its checksum, though cold storage had a good route by 19.07.bin.
+- **A link that stays inside the mirror can stop a run,** if its absolute path goes through another
+  name for the mirror, as `/var/www` might be. The message names the link.
+- **An interrupted move to another disk can leave a hidden part of an image in cold storage,** 400
+  MB in my trial. The next move of that image removes it, but if a router needs the image by then,
+  the part stays.
