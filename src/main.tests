@@ -987,6 +987,53 @@ test "a run takes only one of the options that name cold storage" with scenarios
   })
 }
 
+// What follows takes an image to cold storage and back.
+
+// Pruning sends 18.06 away, until `bring_tona_back`.
+fn with_tona_retired(cold_disk: ColdDisk, scene: fn()) {
+  with_wdr3600("Gurb,wdr3600,15.05,23.05,\nTona,wdr3600,18.06,23.05,retired", () => {
+    if cold_disk == :separate { scenarios.main_host().edit_disk(disk => disk.mount("cold")) }
+    scene()
+  })
+}
+
+fn bring_tona_back() {
+  routers = read_file("routers.csv") else panic("it was written")
+  write_file("routers.csv", routers.replace("retired", "active"))
+}
+
+data Permissions { mode: Int, user: Int = 0, group: Int = 0 }
+
+fn set_permissions(path: Path, permissions: Permissions) {
+  scenarios.main_host().run_function(() => {
+    file_details.chown(path, permissions.user, permissions.group)
+    file_details.chmod(path, permissions.mode)
+  })
+}
+
+fn permissions_of(path: Path) -> Permissions? {
+  scenarios.main_host().run_function(() => {
+    found = file_details.metadata(path, follow: false) else return none
+    Permissions { mode: found.mode, user: found.user, group: found.group }
+  })
+}
+
+test "an image comes back from another disk as the web server could read it" with scenarios {
+  (permissions, umask) = each(
+    (Permissions { mode: 0o640, user: 33, group: 33 }, 0o022),
+    (Permissions { mode: 0o644 }, 0o077),
+  )
+
+  with_tona_retired(:separate, () => {
+    set_permissions("mirror/wdr3600/18.06.bin", permissions)
+    scenarios.main_host().edit_disk(disk => { disk.default_umask = umask })
+    expect run_command(pruning).exit_code == 0
+    bring_tona_back()
+    expect run_command(restoring).stdout.contains("fetch  wdr3600/18.06.bin")
+    expect permissions_of("mirror/wdr3600/18.06.bin") == permissions
+  })
+}
+
 // What follows prunes one model at a time.
 
 // One model's name begins with another's, and one folder isn't spelled as its model is.
