@@ -76,3 +76,26 @@ test "an upload that has stalled stays in the mirror, and moves once it's whole"
   move(mover)
   expect io.read_text("cold/m/1.bin") == "abc"
 }
+
+fn put_on_separate_disks() {
+  Fs.files["mirror/m/1.bin"] = "abc"
+  io.make_folders("cold")
+  Fs.mount("cold")
+}
+
+test "a disk that has no modes, or that takes root for nobody, doesn't stop a move" {
+  put_on_separate_disks()
+  file_details.chown("mirror/m/1.bin", 33, 33)
+  file_details.chmod("mirror/m/1.bin", 0o640)
+  if each(true, false) { Fs.fixed_mode = 0o755 } else { Fs.mapped_user = 65534 }
+  move(Mover.open("mirror", "cold"))
+  expect not io.exists("mirror/m/1.bin") and io.read_text("cold/m/1.bin") == "abc"
+}
+
+test "an image keeps its time on another disk" {
+  put_on_separate_disks()
+  long_ago = system.FileTime.of(Moment.from_seconds(1_000_000_000))
+  file_details.set_times("mirror/m/1.bin", long_ago, long_ago)
+  move(Mover.open("mirror", "cold"))
+  expect io.stat("cold/m/1.bin")?.modified == long_ago
+}

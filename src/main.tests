@@ -1034,6 +1034,66 @@ test "an image comes back from another disk as the web server could read it" wit
   })
 }
 
+// Root may give a file to anyone, and the user 1000 only to itself. The simulated disk has no ACLs,
+// so test/permissions.py tries those.
+test "any permissions reach cold storage and come back, as far as the user may give them" (
+  seed: u32,
+) with scenarios {
+  var rng = random.new(seed)
+  (mode, umask) = (0o400 | rng.below(0o1000), rng.below(0o100))
+  (user, group) = (rng.below(3) * 500, rng.below(3) * 500)
+  permissions = Permissions { mode, user, group }
+
+  (cold_disk, runner) = (each(ColdDisk.all), each(0, 1000))
+  copied = if runner == 0 { permissions } else { Permissions { mode, user: 1000, group: 1000 } }
+
+  with_tona_retired(cold_disk, () => {
+    set_permissions("mirror/wdr3600/18.06.bin", permissions)
+    scenarios.main_host().edit_disk(disk => {
+      disk.default_umask = umask
+      disk.user = runner
+      disk.group = runner
+    })
+
+    expect run_command(pruning).exit_code == 0
+    expect permissions_of("cold/wdr3600/18.06.bin")
+      == if cold_disk == :same { permissions } else { copied }
+
+    bring_tona_back()
+    expect run_command(restoring).exit_code == 0
+    expect permissions_of("mirror/wdr3600/18.06.bin") == copied
+  })
+}
+
+// The second run would take a copy that lacked them for one that cold storage already had.
+test "whatever fails, a copy has its permissions as soon as it has its name" with scenarios {
+  set_time_limit(120s)
+  permissions = Permissions { mode: 0o664, user: 33, group: 34 }
+  with_tona_retired(:separate, () => {
+    set_permissions("mirror/wdr3600/18.06.bin", permissions)
+    scenarios.main_host().run_function(() => io.sync("mirror/wdr3600/18.06.bin"))
+    is_nfs = each(false, true)
+    scenarios.main_host().edit_disk(disk => { disk.supports_new_renames = not is_nfs })
+    _ = simulate(() => run_command(pruning).exit_code)
+    if each(true, false) { scenarios.power_loss() }
+    if permissions_of("cold/wdr3600/18.06.bin") is some(found) { expect found == permissions }
+
+    expect run_command(pruning).exit_code == 0
+    scenarios.power_loss()
+    expect permissions_of("cold/wdr3600/18.06.bin") == permissions
+  })
+}
+
+test "a file that cold storage already had keeps its own permissions" with scenarios {
+  with_tona_retired(each(ColdDisk.all), () => {
+    its_own = Permissions { mode: 0o444, user: 34, group: 34 }
+    write_file("cold/wdr3600/18.06.bin", "b".repeat(30))
+    set_permissions("cold/wdr3600/18.06.bin", its_own)
+    expect run_command(pruning).stdout.ends_with("Moved to cold storage: 1 image, 30 B.\n")
+    expect permissions_of("cold/wdr3600/18.06.bin") == its_own
+  })
+}
+
 // What follows prunes one model at a time.
 
 // One model's name begins with another's, and one folder isn't spelled as its model is.
