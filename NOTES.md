@@ -27,6 +27,8 @@
     images away.
 11. With `--model`, nothing outside that model's folder leaves the mirror.
 12. A successful move takes exactly the images that its report printed as leaving.
+13. An image that's pruned and restored comes back with its permissions, as far as the user may give
+    them, unless a disk can't hold them or cold storage already had the file.
 
 ## Other rules
 - A version is unknown if it's blank, `?` or `unknown`, or if neither the mirror nor the upgrade
@@ -94,8 +96,9 @@
   changes while it's copied.
 - If the disk fails just as a whole copy takes its name, the image may be back and still be named as
   one that couldn't be copied.
-- An image comes back with its read, write and execute bits, whatever the umask, and with its ACL,
-  group and owner if the user may give it those. Its time is that of the copy.
+- An image keeps its time in cold storage. When it comes back, its time is that of the copy.
+- A copy, in either direction, has no set-user-ID, set-group-ID or sticky bit. If the mirror's disk
+  refuses to set a returning image's mode, that image counts as one that couldn't be copied.
 - A copy is named `MODEL/.stepstone-partial` until it's whole. A restore removes every file of that
   name that an interrupted one left, so its report and `--look-in`'s don't list them. If it
   can't remove one, or can't sync a folder of the mirror, it goes on, and exits with 1.

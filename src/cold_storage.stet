@@ -1,8 +1,11 @@
 // Moves images from the mirror to the same paths in cold storage. Nothing else removes an image.
-import file_details
+import file_changes { PendingFile, SaveOptions }
+import file_details { set_metadata }
 import io
-import ./mirror { Scope, below, repair_folder }
+import system { OpenFile }
+import ./mirror { Scope, repair_folder }
 import ./models { Image, canonical }
+import ./permissions { unless_refused }
 import ./plans { Plan }
 
 const chunk_bytes = 1 << 20
@@ -20,13 +23,7 @@ pub fn Problem.message(self) -> Text {
 // Both folders are open, so that a link inside one can't lead a move somewhere else.
 // The mirror is locked, since two runs with different tables could each move the stepping stone
 // that the other chose to keep.
-pub type Mover {
-  mirror: io.Folder,
-  cold: io.Folder,
-  mirror_path: Path,
-  cold_path: Path,
-  lock: io.Lock,
-}
+pub type Mover { mirror: io.Folder, cold: io.Folder, lock: io.Lock }
 
 pub fn check_separate(mirror: Path, cold: Path) {
   if io.is_within(cold, mirror) or io.is_within(mirror, cold) { fail Problem.overlaps_mirror }
@@ -37,13 +34,7 @@ pub fn Mover.open(mirror: Path, cold: Path) -> Mover {
   check_separate(mirror, cold)
   folder = io.Folder.open_to_edit(mirror)
   lock = folder.lock()
-  Mover {
-    mirror: folder,
-    cold: io.Folder.open_to_edit(cold),
-    mirror_path: mirror,
-    cold_path: cold,
-    lock,
-  }
+  Mover { mirror: folder, cold: io.Folder.open_to_edit(cold), lock }
 }
 
 pub data Failed { image: Image, reason: Text }
@@ -122,7 +113,7 @@ fn Mover.move_image(self, image: Image) {
     files.read,
     io.Folder.make_folders,
     io.Folder.rename_new,
-    file_details.copy_new,
+    Mover.copy_to_cold,
     io.Folder.sync,
     io.Folder.remove,
   ]
@@ -134,13 +125,45 @@ fn Mover.move_image(self, image: Image) {
   @mirror.rename_new(image.file, image.file, into: @cold) catch e {
     // If the name is taken, it may be by the copy that an interrupted run made.
     if e.reason is not (:cross_device | :exists) { fail e }
-    if not @cold.exists(image.file) {
-      file_details.copy_new(below(@mirror_path, image.file), below(@cold_path, image.file))
-    }
-
+    if not @cold.exists(image.file) { @copy_to_cold(image.file) }
     @secure_copy(image.file)
     @mirror.remove(image.file)
   }
+}
+
+// The copy gets its permissions before its name. After an interruption, the next run couldn't tell
+// it from a file that cold storage already had, which keeps its own.
+fn Mover.copy_to_cold(self, file: Str) {
+  claim never uses files except [
+    files.read,
+    file_changes.with_uncommitted_file_in,
+    fill,
+    PendingFile.commit,
+  ]
+
+  // It only makes a file of the same path in cold storage, by a call that replaces nothing.
+  claim before file_changes.with_uncommitted_file_in(folder, path, options, _) {
+    folder.name == @cold.name and path == file and options.overwrite == :nothing
+  }
+
+  original = @mirror.open(file)
+  file_changes.with_uncommitted_file_in(@cold, file, SaveOptions { overwrite: :nothing }, draft => {
+    fill(draft.file, original, @cold.name_of(file))
+    draft.commit()
+  })
+}
+
+// Gives the draft the original's bytes, and its times and permissions if the disk can hold them.
+fn fill(draft: OpenFile, original: io.File, name: Str) {
+  was = file_details.metadata_of(original)
+  var at = 0
+  original.fail_if_changed(() => original.read_with(chunk => {
+    draft.write_at(at, chunk) catch reason { fail io.Error { path: name, reason } }
+    at += chunk.size
+  }))
+
+  unless_refused(() => set_metadata(draft, modified: was.modified, accessed: was.accessed))
+  unless_refused(() => permissions.give(original, draft))
 }
 
 // Fails unless cold storage has a copy of the file that would outlast the original and a power cut.

@@ -10,7 +10,7 @@ test "if the mirror is also mounted as cold storage, the only copy stays" {
   mirror = io.Folder.open_to_edit("mirror")
   lock = mirror.lock()
   cold = io.Folder.open_to_edit("mirror")
-  mover = Mover { mirror, cold, mirror_path: "mirror", cold_path: "mirror", lock }
+  mover = Mover { mirror, cold, lock }
   expect move(mover) fails Problem.overlaps_mirror
   expect io.read_text("mirror/m/1.bin") == "abc"
 }
@@ -88,6 +88,18 @@ test "a disk that has no modes, or that takes root for nobody, doesn't stop a mo
   file_details.chown("mirror/m/1.bin", 33, 33)
   file_details.chmod("mirror/m/1.bin", 0o640)
   if each(true, false) { Fs.fixed_mode = 0o755 } else { Fs.mapped_user = 65534 }
+  move(Mover.open("mirror", "cold"))
+  expect not io.exists("mirror/m/1.bin") and io.read_text("cold/m/1.bin") == "abc"
+}
+
+test "nor does one that refuses to set an owner or a mode" {
+  put_on_separate_disks()
+  reason: system.FsError = each(:denied, :unsupported, :invalid)
+  for _ in 0..2 {
+    FileControl.chown_in.answer_next(:failed(reason))
+    FileControl.chmod_in.answer_next(:failed(reason))
+  }
+
   move(Mover.open("mirror", "cold"))
   expect not io.exists("mirror/m/1.bin") and io.read_text("cold/m/1.bin") == "abc"
 }

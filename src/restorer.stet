@@ -1,9 +1,9 @@
 // Copies images from cold storage to the same paths in the mirror.
-import file_details
 import io
 import ./cold_storage { Failed, Problem, folder_of }
 import ./mirror { repair_folder }
 import ./models { Image }
+import ./permissions
 
 // A copy has this name until it's whole. Runs take turns, so one for each folder is enough.
 const draft_name = ".stepstone-partial"
@@ -163,13 +163,7 @@ fn Restorer.copy_image(self, image: Image) {
 // Makes the draft a durable copy of the original, and closes it. `bytes` is the size that the
 // original had when it was chosen and checked.
 fn fill(take draft: io.File, original: io.File, bytes: Size) {
-  claim never uses files except [
-    files.read,
-    io.File.add,
-    file_details.copy_permissions,
-    file_details.set_metadata,
-    io.File.sync,
-  ]
+  claim never uses files except [files.read, io.File.add, permissions.give, io.File.sync]
 
   claim if succeeds {
     (any io.File.size(file) returned size { file.name == old draft.name and size == bytes })
@@ -179,10 +173,6 @@ fn fill(take draft: io.File, original: io.File, bytes: Size) {
   original.fail_if_changed(() => original.read_with(chunk => draft.add(chunk)))
   if draft.size() != bytes { fail original.error(:changed) }
 
-  // A user who can't give it the original's group can still give it the mode.
-  if not file_details.copy_permissions(original, draft) {
-    file_details.set_metadata(draft, mode: file_details.metadata_of(original).mode & 0o777)
-  }
-
+  permissions.give(original, draft.handle)
   draft.sync()
 }

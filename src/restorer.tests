@@ -1,3 +1,4 @@
+import file_details
 import system { FakeDisk }
 
 fn disk_with_a_stored_image() -> FakeDisk {
