@@ -1094,6 +1094,21 @@ test "a file that cold storage already had keeps its own permissions" with scena
   })
 }
 
+test "a restore doesn't remake a renamed folder, so pruning is still refused" with scenarios {
+  with_tona_retired(:same, () => {
+    expect run_command(pruning).exit_code == 0
+    scenarios.main_host().run_function(() => io.rename("mirror/wdr3600", "mirror/tl-wdr3600"))
+    bring_tona_back()
+    expect refusal_of(each(looking, restoring)) == """
+      stepstone: wdr3600/18.06.bin: the mirror has no folder spelled "wdr3600"
+      stepstone: correct each folder's name, or make an empty folder of that name in the mirror
+
+      """
+
+    expect refusal_of(pruning).contains("wdr3600: the mirror has no folder")
+  })
+}
+
 // What follows prunes one model at a time.
 
 // One model's name begins with another's, and one folder isn't spelled as its model is.
