@@ -8,6 +8,7 @@ import ./checksums
 import ./cold_storage { Mover }
 import ./mirror { Scope }
 import ./models { Image, Images, Models, canonical }
+import ./permissions
 import ./plans { Plan }
 import ./report
 import ./restorer { Restorer }
@@ -439,6 +440,20 @@ fn prune(options: Options, cold: Path) {
 fn restore(options: Options, cold: Path) {
   // The restorer locks the mirror, so it has to be opened before the images are chosen.
   claim before show_restore(_, _) { Restorer.open returned _ }
+
+  // A restore never makes a folder, which would tell --move-to that the model's name is right.
+  claim never uses files except [
+    files.read,
+    io.Folder.open_to_edit,
+    io.Folder.lock,
+    io.Folder.create_new,
+    io.File.add,
+    permissions.give,
+    io.File.sync,
+    io.Folder.rename_new,
+    io.Folder.remove,
+    io.Folder.sync,
+  ]
 
   // A refusal changes nothing, and the images that come back are the ones that were chosen.
   claim before Restorer.finish_earlier_runs(_) { show_restore returned _ }

@@ -1542,10 +1542,33 @@ test "the drawn networks have plenty to move, one model at a time" with scenario
   expect moved >= 40
 }
 
-// Puts most of a drawn network's images in cold storage, restores, and returns how many came
-// back.
-fn check_restore(seed: Int) -> Int {
-  var rng = random.new(seed), fetched = List<networks.Image>()
+fn folders_in_mirror() -> List<Text> {
+  scenarios.main_host().run_function(() => {
+    io
+      .walk("mirror", _ => true)
+      .filter(entry => entry.stat.kind == :folder)
+      .map(entry => entry.name)
+  })
+}
+
+// If a restore is refused, makes the folders of the images that it names, and returns those images.
+fn make_folders_asked_for(network: Network) -> List<networks.Image> {
+  if run_command(looking).exit_code == 0 { return [] }
+  (folders, message) = (folders_in_mirror(), refusal_of(looking))
+  expect refusal_of(restoring) == message and folders_in_mirror() == folders
+
+  named = network.images.filter(image => message.contains(" {image.path()}: "))
+  for image in named {
+    scenarios.main_host().run_function(() => io.make_folders("mirror/{image.folder}"))
+  }
+
+  named
+}
+
+// Puts most of a drawn network's images in cold storage, and restores. Returns how many came back,
+// and how many of those needed a folder made first.
+fn check_restore(seed: Int) -> (Int, Int) {
+  var rng = random.new(seed), fetched = List<networks.Image>(), named = List<networks.Image>()
   whole = networks.draw(edit rng)
   mirrored = whole.images.filter(
     image => rng.chance(0.4)
@@ -1561,16 +1584,22 @@ fn check_restore(seed: Int) -> Int {
       }
     }
 
-    before = all_files()
+    (before, first_folders) = (all_files(), folders_in_mirror())
+    named = make_folders_asked_for(whole)
+    folders = folders_in_mirror()
     shown = run_command(looking).stdout
     expect all_files() == before
 
     fetched = whole.images.filter(image => shown.contains("  fetch  {image.path()} ("))
+    expect named == fetched.filter(image => not first_folders.has(image.folder))
+
     total = audit.total(fetched)
     expect_restored(
       "{shown}Restored from cold storage: {total}.\n",
       fetched.map(image => image.path()),
     )
+
+    expect folders_in_mirror() == folders
 
     after = whole.images.filter(image => mirrored.has(image) or fetched.has(image))
     expect audit.is_restored(whole, after)
@@ -1585,7 +1614,7 @@ fn check_restore(seed: Int) -> Int {
     expect run_command(pruning).exit_code == 0 and fetched.all(image => image.is_in_mirror())
   })
 
-  fetched.size
+  (fetched.size, named.size)
 }
 
 test "on any network, a restore brings back just what's needed, and pruning keeps it" (seed: u32)
@@ -1594,7 +1623,7 @@ test "on any network, a restore brings back just what's needed, and pruning keep
 }
 
 test "the drawn networks have plenty to restore" with scenarios {
-  var fetched = 0
-  for seed in 0..20 { fetched += check_restore(seed) }
-  expect fetched >= 60
+  counts = List.filled_by(20, seed => check_restore(seed))
+  expect counts.sum(((fetched, _)) => fetched) >= 60
+  expect counts.sum(((_, without_a_folder)) => without_a_folder) >= 10
 }

@@ -12,6 +12,13 @@ const not_implemented = 38
 // Gives the draft the original's read, write and execute bits, or fails. It gets the ACL, the group
 // and the owner too, as far as this user and the disk allow.
 pub fn give(original: io.File, draft: OpenFile) {
+  claim never uses files except [
+    files.read,
+    file_details.set_metadata,
+    file_details.copy_permissions,
+    FileControl.set_attribute,
+  ]
+
   was = file_details.metadata_of(original)
 
   // `copy_permissions` sets these too, but takes a failing disk for a refusal.
