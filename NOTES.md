@@ -29,6 +29,7 @@
 12. A successful move takes exactly the images that its report printed as leaving.
 13. An image that's pruned and restored comes back with its permissions, as far as the user may give
     them, unless a disk can't hold them or cold storage already had the file.
+14. A restore never makes a folder.
 
 ## Other rules
 - A version is unknown if it's blank, `?` or `unknown`, or if neither the mirror nor the upgrade
@@ -90,10 +91,11 @@
   images of any other version stop it, even if no router needs that version.
 - A checksum file in cold storage is read as one in the mirror is, even through a link. It isn't
   copied back.
-- One refusal names both the images that fail their checksums and those whose paths are taken.
-- A file that's in the place of a model's folder doesn't refuse a restore. That folder's images
-  count as ones that couldn't be copied, as does one that's known to be open for writing, or that
-  changes while it's copied.
+- One refusal of a restore names all the images at fault, whatever is wrong with each. Of two images
+  of one version in cold storage, the first by its path is taken as the one that might come back.
+- A file or a link that's in the place of a returning image's folder counts as no folder.
+- An image that's known to be open for writing, or that changes while it's copied back, counts as
+  one that couldn't be copied.
 - If the disk fails just as a whole copy takes its name, the image may be back and still be named as
   one that couldn't be copied.
 - An image keeps its time in cold storage. When it comes back, its time is that of the copy.

@@ -5,9 +5,9 @@ import io
 import printf
 import system
 import ./checksums
-import ./cold_storage { Mover }
+import ./cold_storage { Mover, folder_of }
 import ./mirror { Scope }
-import ./models { Image, Images, Models, canonical }
+import ./models { Image, Models, canonical }
 import ./permissions
 import ./plans { Plan }
 import ./report
@@ -234,16 +234,15 @@ fn show_plans(options: Options) -> Map<Text, Plan> {
   all_plans
 }
 
-fn read_cold_storage(options: Options, cold: Path, known: Models) -> Map<Text, Images> {
+fn read_cold_storage(options: Options, cold: Path, known: Models) -> stored.Found {
   {
     cold_storage.check_separate(options.mirror.path(), cold)
     stored.find_images(known, cold)
   } catch e {
-    fail match e {
-      stored.Duplicates(found) => Failure.mistakes(found.lines)
-      cold_storage.Problem(problem) => Failure.bad_input(problem.message())
-      io.Error(cause) => Failure.bad_input(cause.unquoted())
-    }
+    fail Failure.bad_input(match e {
+      cold_storage.Problem(problem) => problem.message()
+      io.Error(cause) => cause.unquoted()
+    })
   }
 }
 
@@ -258,6 +257,23 @@ fn taken_paths(mirror_path: Path, returning: [Image]) -> List<Text> {
     if is_taken {
       lines.push("{image.file}: something else in the mirror has that name")
     }
+  }
+
+  lines
+}
+
+// The folder may have been renamed, and a new one would hide that from --move-to.
+fn without_folders(listing: mirror.Listing, returning: [Image]) -> List<Text> {
+  var lines = List<Text>()
+  for image in returning {
+    folder = folder_of(image.file)
+    if not listing.has_folder_spelled(folder) {
+      lines.push("{image.file}: the mirror has no folder spelled \"{folder}\"")
+    }
+  }
+
+  if not lines.is_empty() {
+    lines.push("correct each folder's name, or make an empty folder of that name in the mirror")
   }
 
   lines
@@ -312,7 +328,7 @@ fn show_restore(options: Options, cold: Path) -> List<Image> {
   in_cold = read_cold_storage(options, cold, inputs.models)
   var all_returns = Map<Text, Return>(), returning = List<Image>()
   for name, model in inputs.models {
-    chosen = choose(model, in_cold.get(name) else continue)
+    chosen = choose(model, in_cold.images.get(name) else continue)
     returning += chosen.fetched.values()
     all_returns[name] = chosen
   }
@@ -326,9 +342,11 @@ fn show_restore(options: Options, cold: Path) -> List<Image> {
   }
 
   all_plans = make_plans(after.models)
-  mistakes = checksums.failures_after_restore(mirror_path, cold, all_plans, after.sources)
+  mistakes = in_cold.duplicates
+    + checksums.failures_after_restore(mirror_path, cold, all_plans, after.sources)
     + taken_paths(mirror_path, returning)
     + needless(all_plans, after.sources)
+    + without_folders(inputs.listing, returning)
   if not mistakes.is_empty() { fail Failure.mistakes(mistakes) }
 
   others = after.others.filter(file => not restorer.is_draft(file))

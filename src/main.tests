@@ -761,7 +761,7 @@ test "the fewest bytes come back, and an image that could leave is free" with sc
   })
 }
 
-test "installed images come back without a route or a folder, and nothing else does"
+test "installed images come back without a route, once they have a folder, and nothing else does"
     with scenarios {
   routers = """
     Gurb,wdr3600,14.07,23.05,
@@ -778,6 +778,9 @@ test "installed images come back without a route or a folder, and nothing else d
     write_file("cold/apu2/22.03.img.gz", "fffffff")
     write_file("cold/rb750/6.bin", "x")
     write_file("cold/rb750/6.npk", "y")
+    expect refusal_of(restoring).contains("apu2/22.03.img.gz: the mirror has no folder")
+
+    write_file("mirror/apu2/.keep", "")
     stdout = """
       apu2
         fetch  apu2/22.03.img.gz (7 B)
@@ -790,6 +793,9 @@ test "installed images come back without a route or a folder, and nothing else d
         keep   wdr3600/23.05.bin (40 B)
                  protected by the unknown version of Vic
                  protected by the missing route of Gurb
+
+      Not images, so left alone
+        apu2/.keep
 
       Warnings
         wdr3600: Gurb already can't get from 14.07 to 23.05
@@ -825,7 +831,8 @@ test "whatever fails, a restore only adds whole images, and another run finishes
     with scenarios {
   set_time_limit(120s)
   with_pruned_wdr3600("Tona,wdr3600,19.07,23.05,\nSeva,apu2,1,1,", () => {
-    write_file("cold/apu2/1.img", "This model has no folder in the mirror.")
+    write_file("cold/apu2/1.img", "This model's folder in the mirror is empty.")
+    scenarios.main_host().run_function(() => io.make_folders("mirror/apu2"))
     is_nfs = each(false, true)
     scenarios.main_host().edit_disk(disk => { disk.supports_new_renames = not is_nfs })
     before = all_files()
@@ -1106,6 +1113,39 @@ test "a restore doesn't remake a renamed folder, so pruning is still refused" wi
       """
 
     expect refusal_of(pruning).contains("wdr3600: the mirror has no folder")
+  })
+}
+
+test "another spelling, a file or a link doesn't pass for a returning image's folder"
+    with scenarios {
+  with_pruned_wdr3600(tona_is_back, () => {
+    scenarios.main_host().run_function(() => io.rename("mirror/wdr3600", "mirror/WDR3600"))
+    match each("nothing", "file", "link") {
+      "file" => write_file("mirror/wdr3600", "notes")
+      "link" => make_link("mirror/wdr3600", each("gone", "WDR3600/23.05.bin"))
+      else => {}
+    }
+
+    message = refusal_of(each(looking, restoring))
+    expect tonas_images.all(file => message.contains("{file}: the mirror has no folder spelled"))
+  })
+}
+
+test "a missing folder doesn't hide a restore's other mistakes, nor they it" with scenarios {
+  with_pruned_wdr3600("{tona_is_back}\nSeva,apu2,1,1,", () => {
+    for file in ["apu2/1.img", "wdr3600/18.06.img", "wdr3600/19.07.bin.sha256"] {
+      write_file("cold/{file}", "x".repeat(50))
+    }
+
+    write_file("mirror/wdr3600/15.05.bin", "")
+    expect refusal_of(each(looking, restoring)) == """
+      stepstone: wdr3600/18.06.bin and wdr3600/18.06.img are images of the same version in cold storage
+      stepstone: wdr3600/19.07.bin in cold storage: its checksum file doesn't begin with a SHA-256 sum
+      stepstone: wdr3600/15.05.bin: something else in the mirror has that name
+      stepstone: apu2/1.img: the mirror has no folder spelled "apu2"
+      stepstone: correct each folder's name, or make an empty folder of that name in the mirror
+
+      """
   })
 }
 

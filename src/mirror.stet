@@ -48,17 +48,24 @@ pub fn Scope.has_file(self, file: Str) -> Bool {
 // A regular file, or a link to one. In a link's case, `stat` is that of the file that it leads to.
 data File { name: Text, stat: io.Stat, is_link: Bool }
 
-// `folders` has the models that have a folder, even an empty one.
+// `folders` has each model's folders, even the empty ones, as they're spelled.
 // `others` has the files that aren't images. It begins with `irregular`, which has the broken
 // links, pipes and the like.
-pub data Listing { folders: Set<Text>, others: List<Text>, irregular: List<Text> }
+pub data Listing { folders: Map<Text, List<Text>>, others: List<Text>, irregular: List<Text> }
+
+pub fn Listing.has_folder_spelled(self, folder: Str) -> Bool {
+  @folders.get(canonical(folder))?.has(folder) == true
+}
 
 // Adds the mirror's images to their models, and returns what else is there.
 pub fn add_images(edit models: Models, mirror: Path) -> Listing {
-  var files = List<File>(), folders = Set<Text>(), irregular = List<Text>()
+  var files = List<File>(), folders = Map<Text, List<Text>>(), irregular = List<Text>()
   for entry in io.walk(mirror, enter: below => below != repair_folder) {
     if entry.stat.kind == :folder {
-      if not entry.name.has('/') { folders.add(canonical(entry.name)) }
+      if not entry.name.has('/') {
+        folders.get_or_insert(canonical(entry.name), []).push(entry.name)
+      }
+
       continue
     }
 

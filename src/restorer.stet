@@ -84,34 +84,6 @@ pub fn Restorer.bring_back(self, images: [Image]) -> Outcome {
 fn Restorer.restore_image(self, image: Image) {
   claim never uses files except [
     files.read,
-    io.Folder.make_folders,
-    io.Folder.remove_folder_if_empty,
-    Restorer.copy_image,
-  ]
-
-  claim if succeeds { Restorer.copy_image(_, image) returned _ }
-
-  // The only folder that's ever removed is one that the mirror didn't have.
-  claim before io.Folder.remove_folder_if_empty(parent, path, _) {
-    parent.name == @mirror.name and io.Folder.exists(_, path) returned false
-  }
-
-  folder = folder_of(image.file)
-  if @mirror.exists(folder) { return @copy_image(image) }
-
-  {
-    @mirror.make_folders(folder)
-    @copy_image(image)
-  } catch e {
-    // An empty folder would tell --move-to that the mirror doesn't serve this model.
-    _ = @mirror.remove_folder_if_empty(folder)
-    fail e
-  }
-}
-
-fn Restorer.copy_image(self, image: Image) {
-  claim never uses files except [
-    files.read,
     io.Folder.create_new,
     fill,
     io.Folder.rename_new,

@@ -4,6 +4,7 @@ import system { FakeDisk }
 fn disk_with_a_stored_image() -> FakeDisk {
   var disk = FakeDisk.new()
   disk.folders["mirror"] = true
+  disk.folders["mirror/m"] = true
   disk.files["cold/m/1.bin"] = "abc"
   disk
 }
@@ -56,15 +57,20 @@ test "nor does one that's still being written" {
   expect restore() fails Problem.being_written
 }
 
-test "a failed copy removes the folder that it made, but not one that was there" {
-  had_folder = each(true, false)
-  if had_folder { io.make_folders("mirror/m") }
+test "a failed copy leaves the folder as it was" {
   Fs.free_bytes = 2
   expect restore() fails io.Error { reason: :full, .. }
-  expect io.walk("mirror", _ => true).size == if had_folder { 1 } else { 0 }
+  expect io.list_names("mirror/m").is_empty()
+}
+
+test "a folder that has gone meanwhile isn't made again" {
+  io.remove("mirror/m")
+  expect restore() fails io.Error { reason: :missing, .. }
+  expect not io.exists("mirror/m")
 }
 
 test "a file or a link in the place of the model's folder stays as it is" {
+  io.remove("mirror/m")
   if each(true, false) {
     Fs.files["mirror/m"] = "notes"
   } else {

@@ -3,12 +3,13 @@ import io
 import ./mirror { parse_name, repair_folder }
 import ./models { Image, ImageSize, Images, Models, canonical }
 
-// It has a line for each image that's of the same version as another.
-pub data Duplicates { lines: List<Text> }
+// `duplicates` has a line for each image that's of the same version as an earlier one, and so isn't
+// among `images`. Any of those refuses a restore.
+pub data Found { images: Map<Text, Images>, duplicates: List<Text> }
 
 // Returns the images, by model, of the versions that the mirror lacks. Only the folders of models
 // with a router in service are read, so that the rest of cold storage can't stop a restore.
-pub fn find_images(models: Models, cold: Path) -> Map<Text, Images> {
+pub fn find_images(models: Models, cold: Path) -> Found {
   var found = Map<Text, Images>(), lines = List<Text>()
   for entry in io.walk(cold, enter: folder => is_in_service(models, folder)) {
     if entry.stat.kind != :file { continue }
@@ -24,8 +25,7 @@ pub fn find_images(models: Models, cold: Path) -> Map<Text, Images> {
     }
   }
 
-  if not lines.is_empty() { fail Duplicates { lines } }
-  found
+  Found { images: found, duplicates: lines }
 }
 
 fn is_in_service(models: Models, folder: Str) -> Bool {

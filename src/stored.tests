@@ -5,10 +5,16 @@ import ./examples
 with Fs, Disk, FileInfo, FileControl = FakeDisk.new()
 
 // The mirror has version 9 of m, and no router of the model "old" is in service.
-fn scan() -> List<Image> {
+fn search() -> Found {
   known: Models =
     Map.of_pairs([("m", examples.model("9", "", "1>9")), ("old", examples.model("9", "1>9", ""))])
-  find_images(known, "cold").values().flat_map(images => images.values())
+  find_images(known, "cold")
+}
+
+fn scan() -> List<Image> {
+  found = search()
+  expect found.duplicates.is_empty()
+  found.images.values().flat_map(images => images.values())
 }
 
 test "an image is found with its path and size, however its model is spelled" {
@@ -51,5 +57,5 @@ test "every two images of one version are named, even if no router needs it" {
     "m/2.bin and m/2.trx are images of the same version in cold storage",
   ]
 
-  expect scan() fails Duplicates(found) and found.lines == lines
+  expect search().duplicates == lines
 }

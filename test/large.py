@@ -100,15 +100,15 @@ assert "Leaving: 0 images" in run()
 
 # Now every image is in cold storage. They're made smaller, since copying a hole fills it.
 for model, version in after:
-    os.renames(f"mirror/{model}/{version}.bin", f"cold/{model}/{version}.bin")
+    os.makedirs(f"cold/{model}", exist_ok=True)
+    os.rename(f"mirror/{model}/{version}.bin", f"cold/{model}/{version}.bin")
 for model, version in before:
     path = f"cold/{model}/{version}.bin"
     os.truncate(path, os.path.getsize(path) // 1000)
-os.makedirs("mirror", exist_ok=True)
 
 preview = run("--look-in", "cold")
 assert preview.count("hard: there were too many routes") == 1
-assert not os.listdir("mirror")
+assert not images_in("mirror")
 assert run("--restore-from", "cold").startswith(preview)
 
 restored = images_in("mirror")
