@@ -1149,6 +1149,28 @@ test "a missing folder doesn't hide a restore's other mistakes, nor they it" wit
   })
 }
 
+const sum_of_18_06 = "7a3f7ddc3d6aa0a3fb4fb4c965e0c3f37991ce1be5ed24fc98dcd318cb287e32"
+
+test "a cut-off image doesn't come back once its folder is spelled another way" with scenarios {
+  with_tona_retired(:same, () => {
+    write_file("mirror/wdr3600/18.06.bin.sha256", "{sum_of_18_06}  18.06.bin\n")
+    expect run_command(pruning).exit_code == 0
+    write_file("cold/wdr3600/18.06.bin", "b")
+    scenarios.main_host().run_function(() => io.rename("mirror/wdr3600", "mirror/WDR3600"))
+    if each(true, false) { write_file("mirror/wdr3600/.keep", "") }
+    bring_tona_back()
+    expect refusal_of(each(looking, restoring)).contains(
+      "wdr3600/18.06.bin in cold storage: it doesn't match its checksum (WDR3600/18.06.bin.sha256)\n"
+    )
+
+    // The whole image does come back, whatever another model's checksum file says.
+    write_file("cold/wdr3600/18.06.bin", "b".repeat(30))
+    write_file("mirror/wdr3600/.keep", "")
+    write_file("mirror/wdr3600-v2/18.06.bin.sha256", "0".repeat(64))
+    expect run_command(restoring).stdout.ends_with("Restored from cold storage: 1 image, 30 B.\n")
+  })
+}
+
 // What follows prunes one model at a time.
 
 // One model's name begins with another's, and one folder isn't spelled as its model is.
