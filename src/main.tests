@@ -1689,3 +1689,44 @@ test "the drawn networks have plenty to restore" with scenarios {
   expect counts.sum(((fetched, _)) => fetched) >= 60
   expect counts.sum(((_, without_a_folder)) => without_a_folder) >= 10
 }
+
+// Scatters good and bad checksum files over both places, with every image in cold storage.
+test "on any network, just the returning images that fail a checksum of theirs stop a restore" (
+  seed: u32,
+) with scenarios {
+  var rng = random.new(seed), failing = List<networks.Image>()
+  whole = networks.draw(edit rng)
+  scenarios.run(main, autostart: false, () => {
+    Network { ..whole, images: [], links: [], others: Map() }.write(edit rng)
+    write_file("cold/README", "")
+    for image in whole.images { write_file("cold/{image.path()}", image.contents) }
+    returning = make_folders_asked_for(whole)
+
+    for image in whole.images {
+      for (folder, counts) in [
+        ("mirror/{image.model}", true),
+        ("mirror/{image.model.upper_ascii()}", true),
+        ("mirror/ {image.model}\u{200b}", true),
+        ("cold/{image.folder}", true),
+        ("cold/ {image.model}", false),
+        ("mirror/{image.model}-v2", false),
+        ("mirror/old/{image.model}", false),
+      ] {
+        if rng.chance(0.5) { continue }
+        is_good = rng.chance(0.75)
+        sum = if is_good { image.good_checksum(edit rng) } else { image.bad_checksum(edit rng) }
+        write_file("{folder}/{image.name}.sha256", sum)
+        if counts and not is_good and returning.has(image) { failing.push_unique(image) }
+      }
+    }
+
+    for command in [looking, restoring] {
+      if failing.is_empty() {
+        expect run_command(command).exit_code == 0
+      } else {
+        message = refusal_of(command)
+        expect whole.images.filter(image => message.contains(" {image.path()} in cold")) == failing
+      }
+    }
+  })
+}
