@@ -89,6 +89,8 @@
 - A restore only reads the folders of models that have a router in service, and stops if it can't
   read one. It ignores empty files and symbolic links there, and versions that the mirror has. Two
   images of any other version stop it, even if no router needs that version.
+- A returning image's checksum files have its name just as it's spelled. Once it's back, it's only
+  checked against the one beside it.
 - A checksum file in cold storage is read as one in the mirror is, even through a link. It isn't
   copied back.
 - One refusal of a restore names all the images at fault, whatever is wrong with each. Of two images

@@ -4,7 +4,7 @@ import codec
 import file_details { open_regular_file }
 import io
 import sha256
-import ./mirror { below }
+import ./mirror { Listing, below }
 import ./models { Image }
 import ./plans { Plan }
 
@@ -22,16 +22,16 @@ pub fn failures(mirror: Path, all_plans: Map<Text, Plan>) -> List<Text> {
   claim if check never failed { result.is_empty() }
 
   // An image that would leave isn't checked.
-  claim before check(_, image, _) {
+  claim before check(_, file, _) {
     any _, plan in all_plans {
-      any _, kept in plan.kept { kept == image }
+      any _, kept in plan.kept { kept.file == file }
     }
   }
 
   var lines = List<Text>()
   for _, plan in all_plans {
     for _, image in plan.kept {
-      if fault(mirror, image, below(mirror, image.file)) is some(reason) {
+      if fault(mirror, image.file, below(mirror, image.file)) is some(reason) {
         lines.push("{image.file}: {reason}")
       }
     }
@@ -41,28 +41,32 @@ pub fn failures(mirror: Path, all_plans: Map<Text, Plan>) -> List<Text> {
 }
 
 // The same, for the plans of the mirror as a restore would leave it. `sources` gives the file in
-// cold storage of each image that isn't back yet, which may have a second checksum file beside it.
+// cold storage of each image that isn't back yet. Such an image may have a checksum file beside it
+// there, and one in each of its model's folders in the mirror.
 pub fn failures_after_restore(
   mirror: Path,
   cold: Path,
+  listing: Listing,
   all_plans: Map<Text, Plan>,
   sources: Map<Text, Text>,
 ) -> List<Text> {
   claim if result.is_empty() {
-    every _, plan in all_plans { has_passed_after_restore(mirror, cold, plan, sources) }
+    every _, plan in all_plans {
+      has_passed_after_restore(mirror, cold, listing, plan, sources)
+    }
   }
 
   claim if check never failed { result.is_empty() }
-  claim before check(_, image, _) {
+  claim before check(_, _, contents) {
     any _, plan in all_plans {
-      any _, kept in plan.kept { kept == image }
+      any _, kept in plan.kept { contents == contents_of(mirror, cold, kept, sources) }
     }
   }
 
   var lines = List<Text>()
   for _, plan in all_plans {
     for _, image in plan.kept {
-      if fault_after_restore(mirror, cold, image, sources) is some(reason) {
+      if fault_after_restore(mirror, cold, listing, image, sources) is some(reason) {
         place = if sources.has(image.file) { " in cold storage" } else { "" }
         lines.push("{image.file}{place}: {reason}")
       }
@@ -72,16 +76,37 @@ pub fn failures_after_restore(
   lines
 }
 
-fn fault_after_restore(mirror: Path, cold: Path, image: Image, sources: Map<Text, Text>) -> Text? {
-  claim if result is none { has_passed_everywhere(mirror, cold, image, sources) }
-
-  source = sources.get(image.file) else return fault(mirror, image, below(mirror, image.file))
-  if fault(mirror, image, below(cold, source)) is some(reason) { return reason }
-  if source == image.file { fault(cold, image, below(cold, source)) } else { none }
+spec fn contents_of(mirror: Path, cold: Path, image: Image, sources: Map<Text, Text>) -> Path {
+  if sources.get(image.file) is some(source) {
+    below(cold, source)
+  } else {
+    below(mirror, image.file)
+  }
 }
 
-fn fault(folder: Path, image: Image, contents: Path) -> Text? {
-  check(folder, image, contents) catch e {
+fn fault_after_restore(
+  mirror: Path,
+  cold: Path,
+  listing: Listing,
+  image: Image,
+  sources: Map<Text, Text>,
+) -> Text? {
+  claim if result is none { has_passed_everywhere(mirror, cold, listing, image, sources) }
+
+  source = sources.get(image.file) else return fault(mirror, image.file, below(mirror, image.file))
+  contents = below(cold, source)
+  if fault(mirror, image.file, contents) is some(reason) { return reason }
+  if source != image.file { return none }  // It's a link that the restore mends.
+
+  for file in listing.namesakes(image.file) {
+    if fault(mirror, file, contents) is some(reason) { return "{reason} ({file}.sha256)" }
+  }
+
+  fault(cold, image.file, contents)
+}
+
+fn fault(folder: Path, file: Str, contents: Path) -> Text? {
+  check(folder, file, contents) catch e {
     return match e {
       Problem(problem) => problem.message
       io.Error(cause) => cause.unquoted()
@@ -92,49 +117,58 @@ fn fault(folder: Path, image: Image, contents: Path) -> Text? {
 }
 
 pub spec fn has_passed(mirror: Path, plan: Plan) -> Bool {
-  every _, image in plan.kept { check(mirror, image, below(mirror, image.file)) returned _ }
+  every _, image in plan.kept {
+    check(mirror, image.file, below(mirror, image.file)) returned _
+  }
 }
 
 pub spec fn has_passed_after_restore(
   mirror: Path,
   cold: Path,
+  listing: Listing,
   plan: Plan,
   sources: Map<Text, Text>,
 ) -> Bool {
-  every _, image in plan.kept { has_passed_everywhere(mirror, cold, image, sources) }
+  every _, image in plan.kept { has_passed_everywhere(mirror, cold, listing, image, sources) }
 }
 
 spec fn has_passed_everywhere(
   mirror: Path,
   cold: Path,
+  listing: Listing,
   image: Image,
   sources: Map<Text, Text>,
 ) -> Bool {
   if sources.get(image.file) is some(source) {
-    check(mirror, image, below(cold, source)) returned _
-      and (source != image.file or check(cold, image, below(cold, source)) returned _)
+    check(mirror, image.file, below(cold, source)) returned _
+      and if source == image.file {
+        check(cold, image.file, below(cold, source)) returned _
+          and every file in listing.namesakes(image.file) {
+            check(mirror, file, below(cold, source)) returned _
+          }
+      }
   } else {
-    check(mirror, image, below(mirror, image.file)) returned _
+    check(mirror, image.file, below(mirror, image.file)) returned _
   }
 }
 
-// Checks the file at `contents` against the checksum file that `folder` has for the image.
-fn check(folder: Path, image: Image, contents: Path) {
+// Checks the file at `contents` against the checksum file that `folder` has for an image at `file`.
+fn check(folder: Path, file: Str, contents: Path) {
   claim never uses files except [files.read]
 
   // An image passes only if it has no checksum file, or if that file begins with the image's sum.
   claim if succeeds {
-    is_there(below(folder, "{image.file}.sha256")) returned false
+    is_there(below(folder, "{file}.sha256")) returned false
       or any io.File.read_all(checksum_file, _) returned listed {
         any sum_of(image_file) returned sum {
-          was_opened(below(folder, "{image.file}.sha256"), checksum_file)
+          was_opened(below(folder, "{file}.sha256"), checksum_file)
             and was_opened(contents, image_file)
             and parse_sum(listed) == sum
         }
       }
   }
 
-  checksum_file = below(folder, "{image.file}.sha256")
+  checksum_file = below(folder, "{file}.sha256")
   if not is_there(checksum_file) { return }
 
   expected = parse_sum(open_regular_file(checksum_file).read_all()) else fail Problem.no_sum

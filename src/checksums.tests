@@ -8,9 +8,7 @@ with Fs, Disk, FileInfo, FileControl = FakeDisk.new()
 const sum_of_abc = "ba7816bf8f01cfea414140de5dae2223b00361a396177a9cb410ff61f20015ad"
 const sum_of_a_million_as = "cdc76e5c9914fb9281a1c7e284d73e67f1809a48a497200e046d39ccc7112cd0"
 
-fn check_image() {
-  check("mirror", Image { file: "m/1.bin", bytes: 3 }, "mirror/m/1.bin")
-}
+fn check_image() { check("mirror", "m/1.bin", "mirror/m/1.bin") }
 
 test "whatever follows the sum is ignored" (rest: List<u8>) {
   Fs.files["mirror/m/1.bin"] = "abc"
@@ -80,7 +78,10 @@ test "an image and its checksum file can both be links" {
 // Version 1 is in the mirror, 2 comes back, and 3 could leave.
 fn failures_with_2_returning() -> List<Text> {
   all_plans: Map<Text, Plan> = Map.of_pairs([("m", plans.make(model("1 2 3", "1>2", "1>2")))])
-  failures_after_restore("mirror", "cold", all_plans, Map.of_pairs([("m/2.bin", "m/2.bin")]))
+  listing = Listing { folders: Map.of_pairs([("m", ["m"])]), others: [], irregular: [] }
+  failures_after_restore("mirror", "cold", listing, all_plans, Map.of_pairs([
+    ("m/2.bin", "m/2.bin"),
+  ]))
 }
 
 test "a returning image has to match each checksum file that either place has for it" {

@@ -267,7 +267,7 @@ fn without_folders(listing: mirror.Listing, returning: [Image]) -> List<Text> {
   var lines = List<Text>()
   for image in returning {
     folder = folder_of(image.file)
-    if not listing.has_folder_spelled(folder) {
+    if not listing.spellings_of(folder).has(folder) {
       lines.push("{image.file}: the mirror has no folder spelled \"{folder}\"")
     }
   }
@@ -315,12 +315,19 @@ fn show_restore(options: Options, cold: Path) -> List<Image> {
   // The report was printed, it keeps every new image, and all that it keeps has passed its checks.
   claim if succeeds {
     any report.preview(shown, _, _) returned text {
-      io.write_stdout(text) returned _ and any mirror.after_restore(_, _, _, _) returned after {
-        every _, plan in shown {
-          checksums.has_passed_after_restore(options.mirror.path(), cold, plan, after.sources)
-            and keeps_new_images(plan, after.sources)
+      io.write_stdout(text) returned _
+        and any mirror.after_restore(_, _, listing, _) returned after {
+          (any read_inputs(_) returned inputs { identical(inputs.listing, listing) })
+            and every _, plan in shown {
+              checksums.has_passed_after_restore(
+                options.mirror.path(),
+                cold,
+                listing,
+                plan,
+                after.sources,
+              ) and keeps_new_images(plan, after.sources)
+            }
         }
-      }
     }
   }
 
@@ -343,7 +350,7 @@ fn show_restore(options: Options, cold: Path) -> List<Image> {
 
   all_plans = make_plans(after.models)
   mistakes = in_cold.duplicates
-    + checksums.failures_after_restore(mirror_path, cold, all_plans, after.sources)
+    + checksums.failures_after_restore(mirror_path, cold, inputs.listing, all_plans, after.sources)
     + taken_paths(mirror_path, returning)
     + needless(all_plans, after.sources)
     + without_folders(inputs.listing, returning)

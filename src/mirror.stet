@@ -53,8 +53,15 @@ data File { name: Text, stat: io.Stat, is_link: Bool }
 // links, pipes and the like.
 pub data Listing { folders: Map<Text, List<Text>>, others: List<Text>, irregular: List<Text> }
 
-pub fn Listing.has_folder_spelled(self, folder: Str) -> Bool {
-  @folders.get(canonical(folder))?.has(folder) == true
+// The mirror's folders for the same model as this one, however they're spelled.
+pub fn Listing.spellings_of(self, folder: Str) -> List<Text> {
+  @folders.get(canonical(folder)) else []
+}
+
+// The paths that an image's name has in the other folders of its model.
+pub fn Listing.namesakes(self, file: Str) -> List<Text> {
+  (folder, some(name)) = file.cut('/') else panic("an image is in a folder")
+  @spellings_of(folder).filter(other => other != folder).map(other => "{other}/{name}")
 }
 
 // Adds the mirror's images to their models, and returns what else is there.
