@@ -1171,6 +1171,77 @@ test "a cut-off image doesn't come back once its folder is spelled another way" 
   })
 }
 
+// What follows replaces the whole mirror, as an upload may.
+
+type Swap = rename_folders | repoint_link
+
+// One image can leave and one can come back. `new` is a copy of the mirror with one more file.
+fn with_next_mirror(cold_disk: ColdDisk, swap: Swap, scene: fn()) {
+  with_tona_retired(cold_disk, () => {
+    write_file(
+      "routers.csv",
+      "router,model,version,target\nGurb,wdr3600,15.05,23.05\nVic,wdr3600,14.07,14.07",
+    )
+    write_file("upgrades.csv", "model,from,to\nwdr3600,14.07,15.05\nwdr3600,15.05,23.05")
+    write_file("cold/wdr3600/14.07.bin", "older")
+    write_file("mirror/wdr3600/.stepstone-partial", "part")
+    for file, contents in files_in("mirror") { write_file("new/{file}", contents) }
+    write_file("new/news.txt", "hola")
+    if swap == :repoint_link {
+      scenarios.main_host().run_function(() => io.rename("mirror", "old"))
+      make_link("mirror", "old")
+    }
+
+    scene()
+  })
+}
+
+// Leaves the first copy in `old`, and returns the folder that has the second.
+fn replace_mirror(swap: Swap) -> Text {
+  scenarios.main_host().run_function(() => {
+    if swap == :repoint_link {
+      file_details.make_symlink("new", "next")
+      io.rename("next", "mirror")
+      return "new"
+    }
+
+    io.rename("mirror", "old")
+    io.rename("new", "mirror")
+    "mirror"
+  })
+}
+
+fn files_in(folder: Str) -> Map<Text, List<u8>> {
+  var files = Map<Text, List<u8>>()
+  for path, contents in all_files() {
+    files[path.strip_prefix("{folder}/") else continue] = contents
+  }
+
+  files
+}
+
+const replaced = "the mirror was replaced during this run, so run it again"
+
+test "a run is refused if the mirror was replaced while it waited for the lock" with scenarios {
+  (command, swap) = (each(pruning, "{pruning} --model wdr3600", restoring), each(Swap.all))
+  with_next_mirror(:same, swap, () => {
+    lock = scenarios.main_host().run_function(() => io.lock("mirror/"))
+    process = start_command(command)
+    scenarios.wait(2s)
+    _ = replace_mirror(swap)
+    before = all_files()
+    _ = take lock
+
+    expect process.wait_for_exit(1m) == 2 and all_files() == before
+    expect process.stdout() == "" and process.stderr() == "stepstone: {replaced}\n"
+
+    backup = files_in("old")
+    expect run_command(command).exit_code == 0
+      and all_files() != before
+      and files_in("old") == backup
+  })
+}
+
 // What follows prunes one model at a time.
 
 // One model's name begins with another's, and one folder isn't spelled as its model is.
