@@ -1242,6 +1242,55 @@ test "a run is refused if the mirror was replaced while it waited for the lock" 
   })
 }
 
+// Replaces the mirror while a run is paused before that file operation, and checks what the run
+// then does. Returns its exit code, or none if it hasn't so many operations.
+fn check_swap_before(operation: Int, command: Str, cold_disk: ColdDisk, swap: Swap) -> Int? {
+  var exit_code: Int? = none
+  with_next_mirror(cold_disk, swap, () => {
+    (first_files, second_copy) = (files_in("cold"), files_in("new"))
+    process = start_command(command)
+    (code, paused) = sim.pause_at_file_operation(
+      operation,
+      1m,
+      () => process.wait_for_exit(1m),
+      _ => (replace_mirror(swap), files_in("old"), process.stdout()),
+    )
+
+    (current, backup, printed_by_then) = paused else return
+    exit_code = code
+    if code == 0 or printed_by_then == "" { expect files_in("old") == backup }
+
+    if code == 0 and process.stdout().contains("news.txt") {
+      expect files_in(current) != second_copy
+    } else {
+      expect files_in(current) == second_copy
+    }
+
+    if code == 2 {
+      expect process.stdout() == "" and files_in("cold") == first_files
+    }
+
+    if code == 1 { expect process.stderr().contains(replaced) }
+  })
+
+  exit_code
+}
+
+// An upload that waited for the lock of an earlier copy can do this in the middle of a run.
+test "whenever the mirror is replaced, a successful run changes only the one that it reports on"
+    with scenarios {
+  set_time_limit(120s)
+  (command, cold_disk) =
+    each((pruning, ColdDisk.same), (pruning, ColdDisk.separate), (restoring, ColdDisk.same))
+  swap = each(Swap.all)
+  var exit_codes = List<Int>()
+  while check_swap_before(exit_codes.size + 1, command, cold_disk, swap) is some(code) {
+    exit_codes.push(code)
+  }
+
+  expect Set.of(exit_codes) == Set.of([0, 1, 2])
+}
+
 // What follows prunes one model at a time.
 
 // One model's name begins with another's, and one folder isn't spelled as its model is.
