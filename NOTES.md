@@ -30,6 +30,7 @@
 13. An image that's pruned and restored comes back with its permissions, as far as the user may give
     them, unless a disk can't hold them or cold storage already had the file.
 14. A restore never makes a folder.
+15. A successful run changed only the mirror that it reported on, and cold storage.
 
 ## Other rules
 - A version is unknown if it's blank, `?` or `unknown`, or if neither the mirror nor the upgrade
@@ -86,6 +87,7 @@
   stays in the mirror and counts as one that couldn't be moved.
 - A run waits while another is moving images out of the same mirror, or back into it. `--move-to`
   and `--restore-from` also wait for a preview that's still printing, as into a pager.
+- A mirror that has gone counts as replaced. A preview isn't refused if the mirror is replaced.
 - A restore only reads the folders of models that have a router in service, and stops if it can't
   read one. It ignores empty files and symbolic links there, and versions that the mirror has. Two
   images of any other version stop it, even if no router needs that version.

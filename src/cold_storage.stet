@@ -23,7 +23,7 @@ pub fn Problem.message(self) -> Text {
 // Both folders are open, so that a link inside one can't lead a move somewhere else.
 // The mirror is locked, since two runs with different tables could each move the stepping stone
 // that the other chose to keep.
-pub type Mover { mirror: io.Folder, cold: io.Folder, lock: io.Lock }
+pub type Mover { pub readonly mirror: io.Folder, cold: io.Folder, lock: io.Lock }
 
 pub fn check_separate(mirror: Path, cold: Path) {
   if io.is_within(cold, mirror) or io.is_within(mirror, cold) { fail Problem.overlaps_mirror }

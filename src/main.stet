@@ -78,9 +78,23 @@ fn Options.scope(self) -> Scope {
 type Failure =
   | not_moved(Text)
   | not_restored(Text)
+  | cut_short(Text)
   | bad_input(Text)
   | mistakes(List<Text>)
   | lost_output(Text)
+
+// A run reads the mirror by its path, but changes the folder that it locked. So those have to be
+// the same from the time that it has the lock until it ends.
+fn check_in_place(options: Options, locked: io.Folder, has_printed: Bool) {
+  problem: Text = {
+    if mirror.is_in_place(options.mirror.path(), locked) { return }
+    "the mirror was replaced during this run, so run it again"
+  } catch e {
+    e.unquoted()
+  }
+
+  fail if has_printed { Failure.cut_short(problem) } else { Failure.bad_input(problem) }
+}
 
 fn read_table(file: cli.File, add: fn(Str) fails tables.Problem) {
   add(io.read_text(file.path())) catch e {
@@ -168,7 +182,7 @@ spec fn Inputs.has_passed_everywhere(self, mirror_path: Path) -> Bool {
 }
 
 // Plans the models in the run's scope, and prints the plans unless a mistake makes them unsafe.
-fn show_plans(options: Options) -> Map<Text, Plan> {
+fn show_plans(options: Options, locked: read io.Folder? = none) -> Map<Text, Plan> {
   claim never uses files except [files.read]
   claim before plans.make(_, _) { read_inputs returned _ }
 
@@ -229,6 +243,7 @@ fn show_plans(options: Options) -> Map<Text, Plan> {
   }
 
   if not mistakes.is_empty() { fail Failure.mistakes(mistakes) }
+  if locked is some(folder) { check_in_place(options, folder, has_printed: false) }
 
   print(report.preview(all_plans, inputs.listing.others.filter(file => scope.has_file(file))))
   all_plans
@@ -308,7 +323,7 @@ fn needless(all_plans: Map<Text, Plan>, sources: Map<Text, Text>) -> List<Text> 
 
 // Chooses the images that come back, and prints the plans of the mirror as it will be with them,
 // unless a mistake makes that unsafe.
-fn show_restore(options: Options, cold: Path) -> List<Image> {
+fn show_restore(options: Options, cold: Path, locked: read io.Folder? = none) -> List<Image> {
   claim never uses files except [files.read]
   claim before choose(_, _, _) { read_inputs returned _ and stored.find_images returned _ }
 
@@ -355,6 +370,7 @@ fn show_restore(options: Options, cold: Path) -> List<Image> {
     + needless(all_plans, after.sources)
     + without_folders(inputs.listing, returning)
   if not mistakes.is_empty() { fail Failure.mistakes(mistakes) }
+  if locked is some(folder) { check_in_place(options, folder, has_printed: false) }
 
   others = after.others.filter(file => not restorer.is_draft(file))
   print(report.preview(all_plans, others, all_returns))
@@ -385,10 +401,10 @@ fn prune(options: Options, cold: Path) {
   proved require options.move_to is not none
 
   // The mover locks the mirror, so it has to be opened before the plans are made.
-  claim before show_plans(_) { Mover.open returned _ and show_plans never called }
+  claim before show_plans(_, _) { Mover.open returned _ and show_plans never called }
 
   // A run never builds on an earlier move that a power cut could still undo.
-  claim before show_plans(_) { Mover.sync_earlier_moves returned _ }
+  claim before show_plans(_, _) { Mover.sync_earlier_moves returned _ }
 
   // Nothing moves while a router in service has no folder for its model, or until every image
   // that's needed, of any model, has passed its check. That holds with --model too.
@@ -410,21 +426,22 @@ fn prune(options: Options, cold: Path) {
 
   // Nothing moves until every image that's printed as staying has passed its check.
   claim before Mover.carry_out(_, _, _) {
-    any show_plans(_) returned shown {
+    any show_plans(_, _) returned shown {
       every _, plan in shown { checksums.has_passed(options.mirror.path(), plan) }
     }
   }
 
   // Only a plan that was printed is carried out.
   claim before Mover.carry_out(_, plan, _) {
-    any show_plans(_) returned shown {
+    any show_plans(_, _) returned shown {
       any _, each_plan in shown { identical(each_plan, plan) }
     }
   }
 
-  // Every plan that was printed is carried out, even after a move has failed.
-  claim after show_plans(_) returned shown {
-    every _, plan in shown {
+  // Every plan that was printed is carried out, even after a move has failed, unless the mirror
+  // turns out to have been replaced.
+  claim after show_plans(_, _) returned shown {
+    check_in_place failed _ or every _, plan in shown {
       any Mover.carry_out(_, done, _) returned _ { identical(done, plan) }
     }
   }
@@ -440,10 +457,12 @@ fn prune(options: Options, cold: Path) {
     })
   }
 
+  check_in_place(options, mover.mirror, has_printed: false)
   mover.sync_earlier_moves(options.scope()) catch e { fail Failure.not_moved(e.unquoted()) }
 
   var outcome = cold_storage.Outcome {}
-  all_plans = show_plans(options)
+  all_plans = show_plans(options, mover.mirror)
+  check_in_place(options, mover.mirror, has_printed: true)
   for _, plan in all_plans {
     invariant every name, earlier in all_plans {
       _rest.has(name) or any Mover.carry_out(_, done, _) returned _ { identical(done, earlier) }
@@ -455,6 +474,7 @@ fn prune(options: Options, cold: Path) {
   for failed in outcome.failed { _ = report_error(1, "{failed.image.file}: {failed.reason}") }
 
   print("Moved to cold storage: {report.total(outcome.moved)}.\n")
+  check_in_place(options, mover.mirror, has_printed: true)
   if not outcome.failed.is_empty() {
     fail Failure.not_moved(
       "couldn't move {report.total(outcome.failed.map(failed => failed.image))}"
@@ -464,7 +484,7 @@ fn prune(options: Options, cold: Path) {
 
 fn restore(options: Options, cold: Path) {
   // The restorer locks the mirror, so it has to be opened before the images are chosen.
-  claim before show_restore(_, _) { Restorer.open returned _ }
+  claim before show_restore(_, _, _) { Restorer.open returned _ }
 
   // A restore never makes a folder, which would tell --move-to that the model's name is right.
   claim never uses files except [
@@ -483,7 +503,7 @@ fn restore(options: Options, cold: Path) {
   // A refusal changes nothing, and the images that come back are the ones that were chosen.
   claim before Restorer.finish_earlier_runs(_) { show_restore returned _ }
   claim before Restorer.bring_back(_, images) {
-    any show_restore(_, _) returned shown { shown == images }
+    any show_restore(_, _, _) returned shown { shown == images }
   }
 
   claim if succeeds {
@@ -494,7 +514,9 @@ fn restore(options: Options, cold: Path) {
     fail Failure.bad_input(e.unquoted())
   }
 
-  returning = show_restore(options, cold)
+  check_in_place(options, copier.mirror, has_printed: false)
+  returning = show_restore(options, cold, copier.mirror)
+  check_in_place(options, copier.mirror, has_printed: true)
 
   // This comes first, since the copies may need the room that old drafts take up.
   unfinished = copier.finish_earlier_runs()
@@ -504,6 +526,7 @@ fn restore(options: Options, cold: Path) {
   for failed in outcome.failed { _ = report_error(1, "{failed.image.file}: {failed.reason}") }
 
   print("Restored from cold storage: {report.total(outcome.restored)}.\n")
+  check_in_place(options, copier.mirror, has_printed: true)
   if not outcome.failed.is_empty() {
     fail Failure.not_restored(
       "couldn't restore {report.total(outcome.failed.map(failed => failed.image))}"
@@ -557,7 +580,7 @@ fn main() -> u8 {
   options = read_options() catch e { return cli.report(e) }
   run(options) catch failure {
     return match failure {
-      :not_moved(message) | :not_restored(message) => report_error(1, message)
+      :not_moved(message) | :not_restored(message) | :cut_short(message) => report_error(1, message)
       :bad_input(message) => report_error(2, message)
       :mistakes(lines) => report_mistakes(lines)
       :lost_output(message) => report_error(3, message)

@@ -13,7 +13,7 @@ fn draft_in(folder: Str) -> Text { "{folder}/{draft_name}" }
 pub fn is_draft(file: Str) -> Bool { file == draft_in(folder_of(file)) }
 
 // Both folders are open, so that a link inside one can't lead a copy somewhere else.
-pub type Restorer { mirror: io.Folder, cold: io.Folder, lock: io.Lock }
+pub type Restorer { pub readonly mirror: io.Folder, cold: io.Folder, lock: io.Lock }
 
 pub fn Restorer.open(mirror: Path, cold: Path) -> Restorer {
   folder = io.Folder.open_to_edit(mirror)

@@ -121,6 +121,35 @@ if command -v flock > /dev/null; then
   expect_text out 'Restored from cold storage: 0 images'
 fi
 
+# Replaces the mirror at $1 by the command $2, while a run with the option $3 waits for the lock.
+# The run has to be refused, and leave the copies `backup` and $1 as they were.
+expect_replaced() {
+  rm -f locked
+  flock "$1" sh -c ": > locked; sleep 1; $2" &
+  until [ -e locked ]; do sleep 0.1; done
+  expect_exit 2 "$PROGRAM" "$1" returned.csv upgrades.csv "$3" cold
+  wait
+  expect_text err 'the mirror was replaced'
+  [ ! -s out ]
+  diff -r mirror backup
+  diff -r mirror "$1/"
+  rm -rf "$1" backup next
+}
+
+if command -v flock > /dev/null; then
+  rm mirror/wdr3600/18.06.img
+  for option in --move-to --restore-from; do
+    cp -R mirror served
+    cp -R mirror next
+    expect_replaced served 'mv served backup; mv next served' "$option"
+
+    cp -R mirror backup
+    cp -R mirror next
+    ln -s backup served
+    expect_replaced served 'ln -sfn next served' "$option"
+  done
+fi
+
 expect_exit 2 "$PROGRAM" missing routers.csv upgrades.csv
 expect_text err 'no such file or folder'
 
