@@ -950,6 +950,15 @@ test "a broken link that a restore mends is reported as it will be afterward" wi
   })
 }
 
+test "a broken link with a doubled slash is listed, and doesn't stop a restore" with scenarios {
+  with_pruned_wdr3600(tona_is_back, () => {
+    make_link("mirror/wdr3600/latest", "/here/mirror//wdr3600/gone.bin")
+    stdout = tonas_preview.replace("left alone\n", "left alone\n  wdr3600/latest\n")
+    expect run_command(looking) == CommandResult { stdout }
+    expect_restored("{stdout}Restored from cold storage: 2 images, 30 B.\n", tonas_images)
+  })
+}
+
 test "a restore is refused if such a link would let a returning image leave again" with scenarios {
   with_pruned_wdr3600(tona_is_back, () => {
     make_link("mirror/wdr3600/18.06.bin", "15.05.bin")
