@@ -4,6 +4,7 @@ import file_details
 import io
 import random
 import sim
+import unix { FileControl }
 import server/scenarios {
   CommandResult, check_concurrent, read_file, run_command, start_command, write_file,
 }
@@ -963,8 +964,64 @@ test "a restore is refused if such a link would let a returning image leave agai
   with_pruned_wdr3600(tona_is_back, () => {
     make_link("mirror/wdr3600/18.06.bin", "15.05.bin")
     expect refusal_of(each(looking, restoring))
-      == "stepstone: wdr3600/19.07.bin: it would leave again, once a broken link in the mirror works\n"
+      == "stepstone: wdr3600/19.07.bin: it would leave again, once a broken link in the mirror works"
+        + " (wdr3600/18.06.bin)\n"
   })
+}
+
+// The second would be a small stepping stone, if it led to 15.05.
+const drawn_links: List<Text> = ["latest", "18.06.bin", "old.bin"]
+
+// A path from the folder wdr3600, spelled as carelessly as a script might.
+fn draw_target(edit rng: random.Rng) -> Text {
+  starts: List<Text> = [
+    "", "../wdr3600/", "/here/mirror/wdr3600/", "/here/mirror/wdr3600/", "gone/../",
+  ]
+  names = drawn_links + ["15.05.bin", "15.05.bin", "19.07.bin", "23.05.bin", "gone.bin"]
+  slashes: List<Text> = ["/", "/", "//", "///", "/./"]
+  start = if rng.chance(0.03) { "/here/cold/" } else { networks.one_of(edit rng, starts) }
+  end = if rng.chance(0.2) { networks.one_of(edit rng, ["/", "/.", "/..", "/1.bin"]) } else { "" }
+  path = start + networks.one_of(edit rng, names) + end
+  path.split('/').map(name => "{name}").join(networks.one_of(edit rng, slashes))
+}
+
+// Returns what the restore printed.
+fn check_drawn_links(seed: Int) -> Text {
+  var rng = random.new(seed), printed = ""
+  with_pruned_wdr3600(tona_is_back, () => {
+    for link in drawn_links {
+      target = draw_target(edit rng)
+      scenarios.main_host().run_function(() => {
+        folder = io.Folder.open_to_edit("mirror/wdr3600")
+        expect FileControl.any_link_in(target, folder.handle, link) is :done
+      })
+    }
+
+    is_refused_anyway = run_command(inputs).exit_code != 0
+    result = run_command(restoring)
+    printed = result.stdout + result.stderr
+    if result.exit_code == 0 {
+      expect result.stdout.replace("fetch", "keep ").starts_with(run_command(inputs).stdout)
+      expect not result.stdout.contains("  leave  ")
+    } else {
+      expect is_refused_anyway or result.stderr.contains("it would leave again")
+      expect drawn_links.any(link => result.stderr.contains("wdr3600/{link}"))
+    }
+  })
+
+  printed
+}
+
+test "however links are spelled, a restore reports them as they'll be, or names one" (seed: u32)
+    with scenarios {
+  _ = check_drawn_links(seed)
+}
+
+test "the drawn links are mended, left broken and refused" with scenarios {
+  printed = List.filled_by(150, seed => check_drawn_links(seed))
+  for words in ["linked as", "\n  wdr3600/old.bin\n", "leave again", "can't be followed"] {
+    expect printed.count(text => text.contains(words)) >= 5
+  }
 }
 
 test "a restore's refusal names every image at fault, and no other" with scenarios {

@@ -35,7 +35,7 @@ const endings: List<Text> = [
   ".bin", ".img", ".img.gz", ".itb", ".npk", ".tar", ".tar.gz", ".trx", ".ubi",
 ]
 
-fn one_of(edit rng: Rng, choices: [Text]) -> Text { choices[rng.below(choices.size)] }
+pub fn one_of(edit rng: Rng, choices: [Text]) -> Text { choices[rng.below(choices.size)] }
 
 fn any_case(edit rng: Rng, name: Str) -> Text {
   if rng.chance(0.3) { name.upper_ascii() } else { name }
