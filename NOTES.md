@@ -111,4 +111,5 @@
 - A broken link in the mirror that leads to a returning image is reported as it will be afterward.
   If such a link would make another returning image needless, the restore is refused, for rule 10.
   A link to an absolute path is only noticed if that begins with the mirror's real path, or with
-  the one on the command line.
+  the one on the command line. Doubled slashes and `/./` make no difference.
+- A message that a link causes names that link.

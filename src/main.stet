@@ -313,9 +313,13 @@ fn needless(all_plans: Map<Text, Plan>, sources: Map<Text, Text>) -> List<Text> 
       _rest.has(name) or not lines.is_empty() or keeps_new_images(earlier, sources)
     }
 
+    links = plan.model.images.values()
+      .map(image => image.file)
+      .filter(file => sources.get(file) is some(source) and source != file)
+    reason = "it would leave again, once a broken link in the mirror works ({links.join(", ")})"
     lines += plan.leaving()
       .filter(image => sources.has(image.file))
-      .map(image => "{image.file}: it would leave again, once a broken link in the mirror works")
+      .map(image => "{image.file}: {reason}")
   }
 
   lines
@@ -357,10 +361,7 @@ fn show_restore(options: Options, cold: Path, locked: read io.Folder? = none) ->
 
   mirror_path = options.mirror.path()
   after = mirror.after_restore(mirror_path, inputs.models, inputs.listing, returning) catch e {
-    fail Failure.bad_input(match e {
-      mirror.Problem(problem) => problem.message()
-      io.Error(cause) => cause.unquoted()
-    })
+    fail Failure.bad_input(e.message())
   }
 
   all_plans = make_plans(after.models)

@@ -129,7 +129,8 @@ pub fn after_restore(
   var mended = Map<Text, List<Text>>()
   for link in listing.irregular {
     if returning.any(image => image.file == link) { continue }  // That refuses the restore.
-    mended.get_or_insert(destination(mirror, link) else continue, []).push(link)
+    file = destination(mirror, link) catch _ { fail Problem.unfollowed_link(link) }
+    mended.get_or_insert(file else continue, []).push(link)
   }
 
   var images = List<Image>(), sources = Map<Text, Text>(), irregular = Set.of(listing.irregular)
@@ -166,13 +167,16 @@ fn destination(mirror: Path, link: Str) -> Text? {
   var file: Text = link
   while file_details.metadata(below(mirror, file), follow: false)?.kind == :link {
     target = system.decode_file_name(file_details.link_target(below(mirror, file)))
+    if target.split('/').last() is some("" | "." | "..") { return none }  // Only a folder will do.
+
+    plain = plain_path(target)
     path = if target.starts_with("/") {
-      try (target.strip_prefix("{io.real_path(mirror)}/")
-        else target.strip_prefix("{mirror.display().trim_suffix("/")}/"))
+      try (plain.strip_prefix("{io.real_path(mirror)}/")
+        else plain.strip_prefix("{plain_path(mirror.display())}/"))
     } else if file.cut_last('/') is (folder, some(_)) {
-      "{folder}/{target}"
+      "{folder}/{plain}"
     } else {
-      target
+      plain
     }
 
     file = file_details.resolve_inside_text(mirror, path, :keep_link) catch e {
@@ -182,6 +186,12 @@ fn destination(mirror: Path, link: Str) -> Text? {
   }
 
   file
+}
+
+// The same path with no `.` in it, and no doubled or final slash.
+fn plain_path(path: Str) -> Text {
+  names = path.split('/').filter(name => name != "" and name != ".").join("/")
+  if path.starts_with("/") { "/{names}" } else { names }
 }
 
 fn File.identity(self) -> (Int, Int) { (@stat.device, @stat.inode) }
