@@ -1,11 +1,10 @@
 # Notes
 
 ## Open questions about the spec
-- Should another model's mistakes stop `--model NAME --move-to`? Its ticket says that the run looks
-  only at that model, but doesn't lift rule 7, so the rule is kept. If an image would leave, the
-  move is refused while any router in service has no folder, since that may be NAME misspelled, or
-  while an image that any model's plan keeps fails its checksum. A preview, and a move with nothing
-  to move, look only at NAME.
+- Should a move be refused while an installed image would leave from a folder that no router names?
+  If `wdr3600` is renamed to `tl-wdr3600`, a restore is refused, and offers an empty `wdr3600` as one
+  remedy. Whoever takes that one in place of correcting the name still lets the next pruning empty
+  `tl-wdr3600`. Today only the preview and its warnings show it.
 
 ## Rules that must always hold
 1. A router that could reach its target version before pruning still can afterward.
@@ -42,8 +41,8 @@
 - A router with no route is named on its installed image as `installed on`, and on its model's other
   images as `protected by the missing route of`, after any other reasons. One whose version is
   unknown is only named for that.
-- A router with no route doesn't change the others' routes, or the warning that their search stopped
-  early. They're still chosen to save bytes, though every image of the model stays.
+- The installed image of a router with no route stays anyway, so other routers' routes may use it.
+  They're still chosen to save bytes, though every image of the model stays.
 - An image that no router needs leaves, even the newest, or the last one of its model.
 - A router gets a warning if its version is unknown, and otherwise one for having no route and one
   for having no recovery image. A model with no images gets a single warning that names its routers.
@@ -79,6 +78,8 @@
   model's folder counts.
 - `--model` covers every folder whose name compares as NAME does, such as both `wdr` and `WDR`. An
   empty folder is enough. A link elsewhere in the mirror still keeps the image that it leads to.
+- Another model's missing folder or failed checksum stops a `--model` move that has something to
+  move, by rule 7. A preview, and a move with nothing to move, look only at the model that's named.
 - With `--model`, another model's image that no router or link needs isn't checked against its
   checksum, though it stays.
 - `--move-to` makes its own plan from the files as they are then, and prints it before anything

@@ -486,6 +486,13 @@ test "a missing stepping stone protects its model, and other routes are shown" w
   })
 }
 
+test "the installed image of a router with no route can be another's stepping stone"
+    with scenarios {
+  with_wdr3600("Gurb,wdr3600,15.05,23.05,\nTypo,wdr3600,18.06,23.5,", () => {
+    expect run_command(inputs).stdout.contains("  route  15.05 > 18.06 > 23.05 for Gurb\n")
+  })
+}
+
 test "an empty upgrade table frees nothing until the target is what's installed" with scenarios {
   (target, moved) = each(("23.05", "0 images, 0 B"), ("15.05", "3 images, 90 B"))
   with_wdr3600("Gurb,wdr3600,15.05,{target},", () => {
