@@ -2,9 +2,9 @@
 
 ## Open questions about the spec
 - Should a move be refused while an installed image would leave from a folder that no router names?
-  If `wdr3600` is renamed to `tl-wdr3600`, a restore is refused, and offers an empty `wdr3600` as one
-  remedy. Whoever takes that one in place of correcting the name still lets the next pruning empty
-  `tl-wdr3600`. Today only the preview and its warnings show it.
+  If `wdr3600` is renamed to `tl-wdr3600`, a restore is refused, and offers an empty `wdr3600` as
+  one remedy. Whoever takes that one in place of correcting the name still lets the next pruning
+  empty `tl-wdr3600`. Today only the preview and its warnings show it.
 
 ## Rules that must always hold
 1. A router that could reach its target version before pruning still can afterward.
