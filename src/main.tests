@@ -10,9 +10,14 @@ import server/scenarios {
 }
 import ./audit
 import ./networks { Network }
+import ./scenes/machine {
+  ColdDisk, all_files, edit_disk, expect_refused, expect_run, looking, make_folder, make_link,
+  mount_cold_storage, on_machine, previewing, pruning, refusal_of, rename, restoring, set_mode,
+  set_nfs, with_machine,
+}
 
-const inputs = "mirror routers.csv upgrades.csv"
-const pruning = "mirror routers.csv upgrades.csv --move-to cold"
+// Only this file can name `main`.
+pub fn with_program(scene: fn()) { scenarios.run(main, autostart: false, scene) }
 
 const inventory = """
   router,model,version,target,status
@@ -67,16 +72,12 @@ const expected_preview = """
 
   """
 
-type ColdDisk = same | separate
-
 // Runs a test's commands on a machine with a small mirror, where each image holds its own name.
 fn with_mirror(cold_disk: ColdDisk = :same, scene: fn()) {
-  scenarios.run(main, autostart: false, () => {
+  with_machine(cold_disk, () => {
     write_file("routers.csv", inventory)
     write_file("upgrades.csv", upgrades)
     write_file("mirror/index.html", "hola")
-    write_file("cold/README", "")
-    if cold_disk == :separate { scenarios.main_host().edit_disk(disk => disk.mount("cold")) }
     for image in images { write_file("mirror/{image}", image) }
     scene()
   })
@@ -90,16 +91,9 @@ fn images_in(folder: Str) -> List<Text> {
   images.filter(image => read_file("{folder}/{image}") == image)
 }
 
-// Every file on the machine but the symbolic links.
-fn all_files() -> Map<Text, List<u8>> { scenarios.main_host().edit_disk(disk => disk.files) }
-
-fn refusal(message: Str) -> CommandResult {
-  CommandResult { exit_code: 2, stderr: "stepstone: {message}\n" }
-}
-
 test "a preview names the routers that justify each survivor" with scenarios {
   with_mirror(() => {
-    expect run_command(inputs) == CommandResult { stdout: expected_preview }
+    expect run_command(previewing) == CommandResult { stdout: expected_preview }
     expect images_in("mirror") == images
   })
 }
@@ -107,7 +101,7 @@ test "a preview names the routers that justify each survivor" with scenarios {
 test "a preview warns of routers that the mirror already fails" with scenarios {
   with_mirror(() => {
     write_file("routers.csv", "router,model,version,target\nA,wdr,5,1\nB,nano,7,1\nC\u{1b},wrd,1,5")
-    expect run_command(inputs).stdout.contains("""
+    expect run_command(previewing).stdout.contains("""
       Warnings
         nano: B runs 7, which is in neither the mirror nor the upgrade table
         wdr: A already can't get from 5 to 1
@@ -120,7 +114,7 @@ test "a preview warns of routers that the mirror already fails" with scenarios {
 test "a router that's stranded and has no recovery image gets both warnings" with scenarios {
   with_mirror(() => {
     write_file("routers.csv", "router,model,version,target\nVic,wdr,2,50")
-    expect run_command(inputs).stdout.contains("""
+    expect run_command(previewing).stdout.contains("""
       Warnings
         wdr: Vic already can't get from 2 to 50
         wdr: Vic runs 2, and the mirror has no image to recover it with
@@ -131,24 +125,27 @@ test "a router that's stranded and has no recovery image gets both warnings" wit
 
 test "input that's missing or wrong is refused" with scenarios {
   with_mirror(() => {
-    expect run_command("x routers.csv upgrades.csv") == refusal("x: no such file or folder")
-    expect run_command("mirror x upgrades.csv") == refusal("x: no such file or folder")
-    expect run_command("mirror upgrades.csv routers.csv")
-      == refusal(`upgrades.csv: there's no column named "router"`)
+    expect_refused("x routers.csv upgrades.csv", "x: no such file or folder")
+    expect_refused("mirror x upgrades.csv", "x: no such file or folder")
+    expect_refused(
+      "mirror upgrades.csv routers.csv",
+      `upgrades.csv: there's no column named "router"`,
+    )
 
     write_file("upgrades.csv", "model,from,to\nwdr,1,")
-    expect run_command(inputs) == refusal(`upgrades.csv: line 2: "to" is blank`)
+    expect_refused(previewing, `upgrades.csv: line 2: "to" is blank`)
 
     write_file("upgrades.csv", "model,from,to\nwdr,1")
-    expect run_command(inputs)
-      == refusal("upgrades.csv: a row has a different number of cells than the header, on line 2")
+    expect_refused(
+      previewing,
+      "upgrades.csv: a row has a different number of cells than the header, on line 2",
+    )
 
     write_file("upgrades.csv", "model,from,to\nwdr,\",3\nwdr,\",4")
-    expect run_command(inputs)
-      == refusal("upgrades.csv: line 2: a quote isn't closed until a later row")
+    expect_refused(previewing, "upgrades.csv: line 2: a quote isn't closed until a later row")
 
     write_file("mirror/wdr/1.img", "again")
-    expect run_command(inputs) == refusal("wdr/1.bin and wdr/1.img are images of the same version")
+    expect_refused(previewing, "wdr/1.bin and wdr/1.img are images of the same version")
   })
 }
 
@@ -163,9 +160,7 @@ test "nothing moves if an input is refused" with scenarios {
     )
 
     write_file(file, contents)
-    before = all_files()
-    refused = run_command(pruning)
-    expect refused.exit_code == 2 and refused.stdout == "" and all_files() == before
+    _ = refusal_of(pruning)
   })
 }
 
@@ -176,8 +171,7 @@ test "stray quotes can't hide a router, even if a line with a quote isn't a whol
       each("Gurb,wdr,5,5,\"\nVic,wdr,1,5,\",Pau", "Gurb,wdr,5,5,,\"Pau\nVic,wdr,1,5,,\no Anna\"")
 
     write_file("routers.csv", "router,model,version,target,notes,keys\n{rows}")
-    expect run_command(pruning)
-      == refusal("routers.csv: line 2: a quote isn't closed until a later row")
+    expect_refused(pruning, "routers.csv: line 2: a quote isn't closed until a later row")
     expect images_in("mirror") == images
   })
 }
@@ -201,7 +195,7 @@ test "the mirror and cold storage can each be a whole disk, with a lost+found" w
   with_mirror(:separate, () => {
     for folder in ["mirror", "cold"] {
       write_file("{folder}/lost+found/1.bin", "orphan")
-      scenarios.main_host().run_function(() => file_details.chmod("./{folder}/lost+found", 0))
+      set_mode("./{folder}/lost+found", 0)
     }
 
     expect run_command(pruning).exit_code == 0
@@ -212,7 +206,7 @@ test "the mirror and cold storage can each be a whole disk, with a lost+found" w
 test "sizes are in powers of a thousand" with scenarios {
   with_mirror(() => {
     write_file("mirror/old/1.bin", "x".repeat(1500))
-    expect run_command(inputs).stdout.contains("leave  old/1.bin (1.5 kB)")
+    expect run_command(previewing).stdout.contains("leave  old/1.bin (1.5 kB)")
   })
 }
 
@@ -265,7 +259,7 @@ test "whichever image can't move, all the others do" with scenarios {
 test "nothing moves if an earlier run's folder in cold storage can't be synced" with scenarios {
   with_mirror(() => {
     write_file("cold/old/0.bin", "old/0.bin")
-    scenarios.main_host().run_function(() => file_details.chmod("cold/old", 0))
+    set_mode("cold/old", 0)
     expect run_command(pruning)
       == CommandResult { exit_code: 1, stderr: "stepstone: cold/old: access is denied\n" }
     expect images_in("mirror") == images
@@ -274,10 +268,12 @@ test "nothing moves if an earlier run's folder in cold storage can't be synced" 
 
 test "cold storage has to exist, apart from the mirror" with scenarios {
   with_mirror(() => {
-    expect run_command("{inputs} --move-to x") == refusal("x: no such file or folder")
+    expect_refused("{previewing} --move-to x", "x: no such file or folder")
     for cold in ["mirror", "mirror/wdr", "."] {
-      expect run_command("{inputs} --move-to {cold}")
-        == refusal("cold storage and the mirror have to be separate folders")
+      expect_refused(
+        "{previewing} --move-to {cold}",
+        "cold storage and the mirror have to be separate folders",
+      )
     }
 
     expect images_in("mirror") == images
@@ -289,7 +285,7 @@ test "two runs at once act as if one ran after the other" with scenarios {
   with_mirror(() => {
     write_file("gurb.csv", "router,model,version,target\nGurb,wdr,1,5")
     write_file("mirror/wdr/3.bin", "small")
-    check_concurrent(each(pruning, inputs), "mirror gurb.csv upgrades.csv --move-to cold")
+    check_concurrent(each(pruning, previewing), "mirror gurb.csv upgrades.csv --move-to cold")
   })
 }
 
@@ -303,7 +299,7 @@ test "an image that's already in cold storage just leaves the mirror" with scena
 
 test "if cold storage is full, the images stay in the mirror" with scenarios {
   with_mirror(:separate, () => {
-    scenarios.main_host().edit_disk(disk => { disk.free_bytes = 4 })
+    edit_disk(disk => { disk.free_bytes = 4 })
     expect run_command(pruning).exit_code == 1
     expect images_in("mirror") == images
   })
@@ -312,9 +308,7 @@ test "if cold storage is full, the images stay in the mirror" with scenarios {
 test "whatever fails, no image is lost, and another run finishes the job" with scenarios {
   set_time_limit(120s)
   with_mirror(each(ColdDisk.all), () => {
-    // On NFS, a rename that mustn't replace a file takes two steps.
-    is_nfs = each(false, true)
-    scenarios.main_host().edit_disk(disk => { disk.supports_new_renames = not is_nfs })
+    set_nfs(each(false, true))
     exit_code = simulate(() => run_command(pruning).exit_code)
     if each(true, false) { scenarios.power_loss() }
     in_mirror = images_in("mirror")
@@ -350,7 +344,7 @@ fn upload_before(operation: Int, cold_disk: ColdDisk, pace: Pace, build: Str) ->
     )
 
     (replaced_the_original, unfinished) = started else return
-    if unfinished is some(file) { scenarios.main_host().run_function(() => file.add(build)) }
+    if unfinished is some(file) { on_machine(() => file.add(build)) }
 
     survived = ["mirror", "cold"].any(folder => read_file("{folder}/wdr/0.bin") == build)
     upload = Upload { replaced_the_original, survived }
@@ -362,7 +356,7 @@ fn upload_before(operation: Int, cold_disk: ColdDisk, pace: Pace, build: Str) ->
 // Returns the open file, if it has still to be written.
 fn start_upload(pace: Pace, build: Str) -> io.File? {
   if pace == :stalled {
-    return scenarios.main_host().run_function(() => file_changes.create("mirror/wdr/0.bin"))
+    return on_machine(() => file_changes.create("mirror/wdr/0.bin"))
   }
 
   write_file("mirror/wdr/0.bin", build)
@@ -390,7 +384,7 @@ test "an image that's uploaded during its move survives, up to the removal itsel
 
 // There are two ways from 15.05 to 23.05, and 19.07 is the smaller stepping stone.
 fn with_wdr3600(routers: Str, scene: fn()) {
-  scenarios.run(main, autostart: false, () => {
+  with_machine(() => {
     write_file("routers.csv", "router,model,version,target,status\n{routers}\n")
     write_file(
       "upgrades.csv",
@@ -406,7 +400,6 @@ fn with_wdr3600(routers: Str, scene: fn()) {
     write_file("mirror/wdr3600/18.06.bin", "b".repeat(30))
     write_file("mirror/wdr3600/19.07.bin", "c".repeat(20))
     write_file("mirror/wdr3600/23.05.bin", "d".repeat(40))
-    write_file("cold/README", "")
     scene()
   })
 }
@@ -482,14 +475,14 @@ test "a missing stepping stone protects its model, and other routes are shown" w
 
       """
 
-    expect run_command(inputs) == CommandResult { stdout }
+    expect run_command(previewing) == CommandResult { stdout }
   })
 }
 
 test "the installed image of a router with no route can be another's stepping stone"
     with scenarios {
   with_wdr3600("Gurb,wdr3600,15.05,23.05,\nTypo,wdr3600,18.06,23.5,", () => {
-    expect run_command(inputs).stdout.contains("  route  15.05 > 18.06 > 23.05 for Gurb\n")
+    expect run_command(previewing).stdout.contains("  route  15.05 > 18.06 > 23.05 for Gurb\n")
   })
 }
 
@@ -499,14 +492,6 @@ test "an empty upgrade table frees nothing until the target is what's installed"
     write_file("upgrades.csv", "model,from,to\n")
     expect run_command(pruning).stdout.ends_with("Moved to cold storage: {moved}.\n")
   })
-}
-
-// Expects the run to be refused with no file changed, and returns its message.
-fn refusal_of(command: Str) -> Text {
-  before = all_files()
-  refused = run_command(command)
-  expect refused.exit_code == 2 and refused.stdout == "" and all_files() == before
-  refused.stderr
 }
 
 test "a misspelled model stops a move, and a preview just warns" with scenarios {
@@ -532,7 +517,7 @@ test "a misspelled model stops a move, and a preview just warns" with scenarios 
 
       """
 
-    expect run_command(inputs) == CommandResult { stdout }
+    expect run_command(previewing) == CommandResult { stdout }
   })
 }
 
@@ -573,7 +558,7 @@ test "a file, a deeper folder or a row of upgrades doesn't pass for a model's fo
     write_file(file, "model,from,to\nedge x,1,2")
     expect refusal_of(pruning).contains("edge x: the mirror has no folder")
 
-    scenarios.main_host().run_function(() => io.make_folders("mirror/Edge\u{a0}X"))
+    make_folder("mirror/Edge\u{a0}X")
     expect run_command(pruning).exit_code == 0
   })
 }
@@ -595,16 +580,17 @@ test "a cut-off stepping stone stops a preview and a move" with scenarios {
       "7a3f7ddc3d6aa0a3fb4fb4c965e0c3f37991ce1be5ed24fc98dcd318cb287e32  18.06.bin\n",
     )
 
-    expect refusal_of(each(inputs, pruning))
-      == "stepstone: wdr3600/18.06.bin: it doesn't match its checksum\n"
+    expect_refused(each(previewing, pruning), "wdr3600/18.06.bin: it doesn't match its checksum")
   })
 }
 
 test "so does a checksum file that doesn't begin with a sum" with scenarios {
   with_wdr3600("Gurb,wdr3600,15.05,23.05,", () => {
     write_file("mirror/wdr3600/23.05.bin.sha256", "<html>404 Not Found</html>\n")
-    expect refusal_of(each(inputs, pruning))
-      == "stepstone: wdr3600/23.05.bin: its checksum file doesn't begin with a SHA-256 sum\n"
+    expect_refused(
+      each(previewing, pruning),
+      "wdr3600/23.05.bin: its checksum file doesn't begin with a SHA-256 sum",
+    )
   })
 }
 
@@ -657,9 +643,6 @@ test "good checksums pass, a leaving image isn't checked, and checksum files sta
 
 // What follows brings images back from cold storage.
 
-const looking = "mirror routers.csv upgrades.csv --look-in cold"
-const restoring = "mirror routers.csv upgrades.csv --restore-from cold"
-
 // Only 23.05 is left in the mirror, with the checksum file of 19.07.
 fn with_pruned_wdr3600(routers: Str, scene: fn()) {
   with_wdr3600(routers, () => {
@@ -699,37 +682,27 @@ const tonas_preview = """
   """
 
 test "looking in cold storage shows what would come back, and changes nothing" with scenarios {
-  with_pruned_wdr3600(tona_is_back, () => {
-    before = all_files()
-    expect run_command(looking) == CommandResult { stdout: tonas_preview }
-    expect all_files() == before
-  })
-}
-
-// Expects a restore to print this, and to add just these files to the mirror.
-fn expect_restored(stdout: Str, files: [Text]) {
-  var expected = all_files()
-  for file in files {
-    expected["mirror/{file}"] = expected.get("cold/{file}") else panic("{file}")
-  }
-
-  expect run_command(restoring) == CommandResult { stdout } and all_files() == expected
+  with_pruned_wdr3600(tona_is_back, () => { expect_run(looking, tonas_preview) })
 }
 
 const tonas_images: List<Text> = ["wdr3600/15.05.bin", "wdr3600/19.07.bin"]
 
 test "a restore copies what was previewed, and a second run copies nothing" with scenarios {
   with_pruned_wdr3600(tona_is_back, () => {
-    expect_restored("{tonas_preview}Restored from cold storage: 2 images, 30 B.\n", tonas_images)
+    expect_run(
+      restoring,
+      "{tonas_preview}Restored from cold storage: 2 images, 30 B.\n",
+      restores: tonas_images,
+    )
 
     again = tonas_preview.replace("fetch", "keep ").replace("2 images, 30 B", "0 images, 0 B")
-    expect_restored("{again}Restored from cold storage: 0 images, 0 B.\n", [])
+    expect_run(restoring, "{again}Restored from cold storage: 0 images, 0 B.\n")
   })
 }
 
 test "the fewest bytes come back, and an image that could leave is free" with scenarios {
   with_wdr3600("Gurb,apu2,1,9,\nVic,apu2,2,9,\nTona,apu2,6,9,", () => {
-    scenarios.main_host().run_function(() => io.remove_tree("mirror/wdr3600"))
+    on_machine(() => io.remove_tree("mirror/wdr3600"))
     for (version, size) in [(0, 4), (1, 5), (2, 5), (6, 5), (7, 50), (9, 9)] {
       write_file("mirror/apu2/{version}.img", "m".repeat(size))
     }
@@ -765,7 +738,7 @@ test "the fewest bytes come back, and an image that could leave is free" with sc
 
       """
 
-    expect_restored(stdout, ["apu2/5.img"])
+    expect_run(restoring, stdout, restores: ["apu2/5.img"])
   })
 }
 
@@ -816,7 +789,7 @@ test "installed images come back without a route, once they have a folder, and n
 
       """
 
-    expect_restored(stdout, ["apu2/22.03.img.gz", "wdr3600/14.07.bin"])
+    expect_run(restoring, stdout, restores: ["apu2/22.03.img.gz", "wdr3600/14.07.bin"])
   })
 }
 
@@ -826,7 +799,7 @@ test "an image that doesn't fit is named and leaves nothing behind, and the next
     write_file("cold/wdr3600/15.05.bin", "a".repeat(900))
     var expected = all_files()
     expected["mirror/wdr3600/19.07.bin"] = List.filled(20, u8('c'))
-    scenarios.main_host().edit_disk(disk => { disk.free_bytes = 100 })
+    edit_disk(disk => { disk.free_bytes = 100 })
     result = run_command(restoring)
     expect result.exit_code == 1 and all_files() == expected
     expect result.stdout.ends_with("Restored from cold storage: 1 image, 20 B.\n")
@@ -840,9 +813,8 @@ test "whatever fails, a restore only adds whole images, and another run finishes
   set_time_limit(120s)
   with_pruned_wdr3600("Tona,wdr3600,19.07,23.05,\nSeva,apu2,1,1,", () => {
     write_file("cold/apu2/1.img", "This model's folder in the mirror is empty.")
-    scenarios.main_host().run_function(() => io.make_folders("mirror/apu2"))
-    is_nfs = each(false, true)
-    scenarios.main_host().edit_disk(disk => { disk.supports_new_renames = not is_nfs })
+    make_folder("mirror/apu2")
+    set_nfs(each(false, true))
     before = all_files()
     var finished = copy before
     for file in ["apu2/1.img", "wdr3600/19.07.bin"] {
@@ -870,7 +842,7 @@ test "a restore frees the room of old drafts, needed or not, and of nothing else
   with_pruned_wdr3600(tona_is_back, () => {
     drafts = ["mirror/old/.stepstone-partial", "mirror/wdr3600/.stepstone-partial"]
     for file in drafts { write_file(file, "part of an image") }
-    expect run_command(inputs).stdout.contains("  old/.stepstone-partial\n")
+    expect run_command(previewing).stdout.contains("  old/.stepstone-partial\n")
     expect run_command(looking) == CommandResult { stdout: tonas_preview }
 
     write_file("mirror/wdr3600/23.05.bin.sha256", "")
@@ -879,7 +851,7 @@ test "a restore frees the room of old drafts, needed or not, and of nothing else
 
     others = ["mirror/.stepstone-partial", "mirror/old/1/.stepstone-partial", "mirror/old/.1.bin"]
     for file in others { write_file(file, "someone else's") }
-    scenarios.main_host().edit_disk(disk => { disk.free_bytes = 0 })
+    edit_disk(disk => { disk.free_bytes = 0 })
     expect run_command(restoring).stdout.ends_with("Restored from cold storage: 2 images, 30 B.\n")
     expect drafts.all(file => read_file(file) is none)
     expect others.all(file => read_file(file) is not none)
@@ -889,7 +861,7 @@ test "a restore frees the room of old drafts, needed or not, and of nothing else
 test "a draft that can't be removed is a failure, but the images still come back" with scenarios {
   with_pruned_wdr3600(tona_is_back, () => {
     write_file("mirror/old/.stepstone-partial", "part of an image")
-    scenarios.main_host().run_function(() => file_details.chmod("mirror/old", 0o555))
+    set_mode("mirror/old", 0o555)
     result = run_command(restoring)
     expect result.exit_code == 1 and result.stderr.contains("old/.stepstone-partial: ")
     expect result.stdout == "{tonas_preview}Restored from cold storage: 2 images, 30 B.\n"
@@ -908,7 +880,7 @@ test "nothing comes back if nobody reads the report" with scenarios {
 test "a restore takes turns with any other run" with scenarios {
   with_pruned_wdr3600(tona_is_back, () => {
     write_file("gurb.csv", "router,model,version,target\nGurb,wdr3600,23.05,23.05")
-    other = each(restoring, looking, inputs, "mirror gurb.csv upgrades.csv --move-to cold")
+    other = each(restoring, looking, previewing, "mirror gurb.csv upgrades.csv --move-to cold")
     check_concurrent(restoring, other)
   })
 }
@@ -916,26 +888,26 @@ test "a restore takes turns with any other run" with scenarios {
 test "a cut-off image doesn't come back" with scenarios {
   with_pruned_wdr3600(tona_is_back, () => {
     write_file("cold/wdr3600/19.07.bin", "c".repeat(12))
-    expect refusal_of(each(looking, restoring))
-      == "stepstone: wdr3600/19.07.bin in cold storage: it doesn't match its checksum\n"
+    expect_refused(
+      each(looking, restoring),
+      "wdr3600/19.07.bin in cold storage: it doesn't match its checksum",
+    )
   })
 }
 
 test "nor does one whose path is taken by an empty file, a folder or a broken link" with scenarios {
   with_pruned_wdr3600(tona_is_back, () => {
-    scenarios.main_host().run_function(() => match each("file", "folder", "link") {
+    on_machine(() => match each("file", "folder", "link") {
       "file" => io.save("mirror/wdr3600/15.05.bin", "")
       "folder" => io.make_folders("mirror/wdr3600/15.05.bin")
       else => file_details.make_symlink("gone", "mirror/wdr3600/15.05.bin")
     })
 
-    expect refusal_of(each(looking, restoring))
-      == "stepstone: wdr3600/15.05.bin: something else in the mirror has that name\n"
+    expect_refused(
+      each(looking, restoring),
+      "wdr3600/15.05.bin: something else in the mirror has that name",
+    )
   })
-}
-
-fn make_link(at: Path, to: Path) {
-  scenarios.main_host().run_function(() => file_details.make_symlink(to, at))
 }
 
 test "a broken link that a restore mends is reported as it will be afterward" with scenarios {
@@ -943,7 +915,7 @@ test "a broken link that a restore mends is reported as it will be afterward" wi
     make_link("mirror/stable", "wdr3600/old.bin")
     make_link("mirror/wdr3600/old.bin", "../wdr3600/15.05.bin")
     make_link("mirror/absolute", "/here/mirror/wdr3600/19.07.bin")
-    scenarios.main_host().run_function(() => file_details.make_pipe("mirror/pipe", 0o644))
+    on_machine(() => file_details.make_pipe("mirror/pipe", 0o644))
     make_link("mirror/wdr3600/broken.bin", "18.06.bin")
     make_link("mirror/wdr3600/detour.bin", "gone/../15.05.bin")
     make_link("mirror/wdr3600/inside.bin", "23.05.bin/1")
@@ -954,7 +926,7 @@ test "a broken link that a restore mends is reported as it will be afterward" wi
     shown = run_command(restoring).stdout
     expect shown.contains("linked as stable") and shown.contains("linked as absolute")
     expect shown.contains("keep   wdr3600/old.bin (10 B)")
-    expect shown.replace("fetch", "keep ").starts_with(run_command(inputs).stdout)
+    expect shown.replace("fetch", "keep ").starts_with(run_command(previewing).stdout)
   })
 }
 
@@ -963,7 +935,11 @@ test "a broken link with a doubled slash is listed, and doesn't stop a restore" 
     make_link("mirror/wdr3600/latest", "/here/mirror//wdr3600/gone.bin")
     stdout = tonas_preview.replace("left alone\n", "left alone\n  wdr3600/latest\n")
     expect run_command(looking) == CommandResult { stdout }
-    expect_restored("{stdout}Restored from cold storage: 2 images, 30 B.\n", tonas_images)
+    expect_run(
+      restoring,
+      "{stdout}Restored from cold storage: 2 images, 30 B.\n",
+      restores: tonas_images,
+    )
   })
 }
 
@@ -998,17 +974,17 @@ fn check_drawn_links(seed: Int) -> Text {
   with_pruned_wdr3600(tona_is_back, () => {
     for link in drawn_links {
       target = draw_target(edit rng)
-      scenarios.main_host().run_function(() => {
+      on_machine(() => {
         folder = io.Folder.open_to_edit("mirror/wdr3600")
         expect FileControl.any_link_in(target, folder.handle, link) is :done
       })
     }
 
-    is_refused_anyway = run_command(inputs).exit_code != 0
+    is_refused_anyway = run_command(previewing).exit_code != 0
     result = run_command(restoring)
     printed = result.stdout + result.stderr
     if result.exit_code == 0 {
-      expect result.stdout.replace("fetch", "keep ").starts_with(run_command(inputs).stdout)
+      expect result.stdout.replace("fetch", "keep ").starts_with(run_command(previewing).stdout)
       expect not result.stdout.contains("  leave  ")
     } else {
       expect is_refused_anyway or result.stderr.contains("it would leave again")
@@ -1047,8 +1023,8 @@ test "a restore's refusal names every image at fault, and no other" with scenari
 
 test "a restore needs separate cold storage, with one image of each version" with scenarios {
   with_pruned_wdr3600(tona_is_back, () => {
-    option = "{inputs} {each("--look-in", "--restore-from")}"
-    expect refusal_of("{option} x") == "stepstone: x: no such file or folder\n"
+    option = "{previewing} {each("--look-in", "--restore-from")}"
+    expect_refused("{option} x", "x: no such file or folder")
     expect refusal_of("{option} cold/README").contains("cold/README: ")
     for cold in ["mirror", "mirror/wdr3600", "."] {
       expect refusal_of("{option} {cold}").contains("have to be separate folders")
@@ -1072,7 +1048,7 @@ test "a run takes only one of the options that name cold storage" with scenarios
 // Pruning sends 18.06 away, until `bring_tona_back`.
 fn with_tona_retired(cold_disk: ColdDisk, scene: fn()) {
   with_wdr3600("Gurb,wdr3600,15.05,23.05,\nTona,wdr3600,18.06,23.05,retired", () => {
-    if cold_disk == :separate { scenarios.main_host().edit_disk(disk => disk.mount("cold")) }
+    if cold_disk == :separate { mount_cold_storage() }
     scene()
   })
 }
@@ -1085,14 +1061,14 @@ fn bring_tona_back() {
 data Permissions { mode: Int, user: Int = 0, group: Int = 0 }
 
 fn set_permissions(path: Path, permissions: Permissions) {
-  scenarios.main_host().run_function(() => {
+  on_machine(() => {
     file_details.chown(path, permissions.user, permissions.group)
     file_details.chmod(path, permissions.mode)
   })
 }
 
 fn permissions_of(path: Path) -> Permissions? {
-  scenarios.main_host().run_function(() => {
+  on_machine(() => {
     found = file_details.metadata(path, follow: false) else return none
     Permissions { mode: found.mode, user: found.user, group: found.group }
   })
@@ -1106,7 +1082,7 @@ test "an image comes back from another disk as the web server could read it" wit
 
   with_tona_retired(:separate, () => {
     set_permissions("mirror/wdr3600/18.06.bin", permissions)
-    scenarios.main_host().edit_disk(disk => { disk.default_umask = umask })
+    edit_disk(disk => { disk.default_umask = umask })
     expect run_command(pruning).exit_code == 0
     bring_tona_back()
     expect run_command(restoring).stdout.contains("fetch  wdr3600/18.06.bin")
@@ -1129,7 +1105,7 @@ test "any permissions reach cold storage and come back, as far as the user may g
 
   with_tona_retired(cold_disk, () => {
     set_permissions("mirror/wdr3600/18.06.bin", permissions)
-    scenarios.main_host().edit_disk(disk => {
+    edit_disk(disk => {
       disk.default_umask = umask
       disk.user = runner
       disk.group = runner
@@ -1151,9 +1127,8 @@ test "whatever fails, a copy has its permissions as soon as it has its name" wit
   permissions = Permissions { mode: 0o664, user: 33, group: 34 }
   with_tona_retired(:separate, () => {
     set_permissions("mirror/wdr3600/18.06.bin", permissions)
-    scenarios.main_host().run_function(() => io.sync("mirror/wdr3600/18.06.bin"))
-    is_nfs = each(false, true)
-    scenarios.main_host().edit_disk(disk => { disk.supports_new_renames = not is_nfs })
+    on_machine(() => io.sync("mirror/wdr3600/18.06.bin"))
+    set_nfs(each(false, true))
     _ = simulate(() => run_command(pruning).exit_code)
     if each(true, false) { scenarios.power_loss() }
     if permissions_of("cold/wdr3600/18.06.bin") is some(found) { expect found == permissions }
@@ -1177,7 +1152,7 @@ test "a file that cold storage already had keeps its own permissions" with scena
 test "a restore doesn't remake a renamed folder, so pruning is still refused" with scenarios {
   with_tona_retired(:same, () => {
     expect run_command(pruning).exit_code == 0
-    scenarios.main_host().run_function(() => io.rename("mirror/wdr3600", "mirror/tl-wdr3600"))
+    rename("mirror/wdr3600", "mirror/tl-wdr3600")
     bring_tona_back()
     expect refusal_of(each(looking, restoring)) == """
       stepstone: wdr3600/18.06.bin: the mirror has no folder spelled "wdr3600"
@@ -1192,7 +1167,7 @@ test "a restore doesn't remake a renamed folder, so pruning is still refused" wi
 test "another spelling, a file or a link doesn't pass for a returning image's folder"
     with scenarios {
   with_pruned_wdr3600(tona_is_back, () => {
-    scenarios.main_host().run_function(() => io.rename("mirror/wdr3600", "mirror/WDR3600"))
+    rename("mirror/wdr3600", "mirror/WDR3600")
     match each("nothing", "file", "link") {
       "file" => write_file("mirror/wdr3600", "notes")
       "link" => make_link("mirror/wdr3600", each("gone", "WDR3600/23.05.bin"))
@@ -1229,7 +1204,7 @@ test "a cut-off image doesn't come back once its folder is spelled another way" 
     write_file("mirror/wdr3600/18.06.bin.sha256", "{sum_of_18_06}  18.06.bin\n")
     expect run_command(pruning).exit_code == 0
     write_file("cold/wdr3600/18.06.bin", "b")
-    scenarios.main_host().run_function(() => io.rename("mirror/wdr3600", "mirror/WDR3600"))
+    rename("mirror/wdr3600", "mirror/WDR3600")
     if each(true, false) { write_file("mirror/wdr3600/.keep", "") }
     bring_tona_back()
     expect refusal_of(each(looking, restoring)).contains(
@@ -1261,7 +1236,7 @@ fn with_next_mirror(cold_disk: ColdDisk, swap: Swap, scene: fn()) {
     for file, contents in files_in("mirror") { write_file("new/{file}", contents) }
     write_file("new/news.txt", "hola")
     if swap == :repoint_link {
-      scenarios.main_host().run_function(() => io.rename("mirror", "old"))
+      rename("mirror", "old")
       make_link("mirror", "old")
     }
 
@@ -1271,7 +1246,7 @@ fn with_next_mirror(cold_disk: ColdDisk, swap: Swap, scene: fn()) {
 
 // Leaves the first copy in `old`, and returns the folder that has the second.
 fn replace_mirror(swap: Swap) -> Text {
-  scenarios.main_host().run_function(() => {
+  on_machine(() => {
     if swap == :repoint_link {
       file_details.make_symlink("new", "next")
       io.rename("next", "mirror")
@@ -1298,7 +1273,7 @@ const replaced = "the mirror was replaced during this run, so run it again"
 test "a run is refused if the mirror was replaced while it waited for the lock" with scenarios {
   (command, swap) = (each(pruning, "{pruning} --model wdr3600", restoring), each(Swap.all))
   with_next_mirror(:same, swap, () => {
-    lock = scenarios.main_host().run_function(() => io.lock("mirror/"))
+    lock = on_machine(() => io.lock("mirror/"))
     process = start_command(command)
     scenarios.wait(2s)
     _ = replace_mirror(swap)
@@ -1368,7 +1343,7 @@ test "whenever the mirror is replaced, a successful run changes only the one tha
 
 // One model's name begins with another's, and one folder isn't spelled as its model is.
 fn with_four_models(scene: fn()) {
-  scenarios.run(main, autostart: false, () => {
+  with_machine(() => {
     for (file, size) in [
       ("wdr/1.bin", 4),
       ("wdr/2.bin", 6),
@@ -1392,7 +1367,6 @@ fn with_four_models(scene: fn()) {
     steps = "wdr,1,2\nwdr,1,3\nwdr,2,4\nwdr,3,4\nwdr-v2,2,3\napu,1,2\nnano m5,1,2\n"
     write_file("upgrades.csv", "model,from,to\n{steps}")
     write_file("routers.csv", four_routers)
-    write_file("cold/.keep", "")
     scene()
   })
 }
@@ -1441,26 +1415,16 @@ const apu_preview = """
 
   """
 
-// Expects the command to print this, and to move just these files to cold storage.
-fn expect_moved(command: Str, stdout: Str, files: [Text]) {
-  var expected = all_files()
-  for file in files {
-    expected["cold/{file}"] = expected.swap_remove("mirror/{file}") else panic("{file}")
-  }
-
-  expect run_command(command) == CommandResult { stdout } and all_files() == expected
-}
-
 test "a model's preview has only its own images, files, warnings and totals" with scenarios {
   with_four_models(() => {
-    expect_moved("{inputs} --model wdr", wdr_preview, [])
-    expect_moved("{inputs} --model apu", apu_preview, [])
+    expect_run("{previewing} --model wdr", wdr_preview)
+    expect_run("{previewing} --model apu", apu_preview)
   })
 }
 
 test "a model's move leaves the other models' images, needed or not" with scenarios {
   with_four_models(() => {
-    expect_moved("{inputs} --model ' WDR ' --move-to cold", wdr_move, ["wdr/2.bin"])
+    expect_run("{previewing} --model ' WDR ' --move-to cold", wdr_move, moves: ["wdr/2.bin"])
     stdout = """
       nano m5
         leave  Nano M5/1.bin (11 B)
@@ -1502,7 +1466,7 @@ test "a model's move leaves the other models' images, needed or not" with scenar
 
       """
 
-    expect run_command(inputs) == CommandResult { stdout }
+    expect run_command(previewing) == CommandResult { stdout }
   })
 }
 
@@ -1518,22 +1482,24 @@ test "a model with no router in service loses all its images" with scenarios {
 
       """
 
-    expect_moved("{pruning} --model 'nano m5'", stdout, ["Nano M5/1.bin", "Nano M5/2.bin"])
+    expect_run("{pruning} --model 'nano m5'", stdout, moves: ["Nano M5/1.bin", "Nano M5/2.bin"])
   })
 }
 
 test "--model needs a folder directly in the mirror, though an empty one will do" with scenarios {
   with_four_models(() => {
-    command = each(inputs, pruning)
+    command = each(previewing, pruning)
     write_file("routers.csv", "{four_routers}Olost,edge,1,2,")
     for name in ["wrd", "Edge", "old", "wdr/old", "index.html", ""] {
-      expect refusal_of("{command} --model '{name}'")
-        == "stepstone: the mirror has no folder for the model \"{name}\"\n"
+      expect_refused(
+        "{command} --model '{name}'",
+        "the mirror has no folder for the model \"{name}\"",
+      )
     }
 
-    scenarios.main_host().run_function(() => io.make_folders("mirror/Old"))
+    make_folder("mirror/Old")
     write_file("mirror/old", "This has the model's name, but isn't in its folder.")
-    expect_moved("{inputs} --model old", "Staying: 0 images, 0 B. Leaving: 0 images, 0 B.\n", [])
+    expect_run("{previewing} --model old", "Staying: 0 images, 0 B. Leaving: 0 images, 0 B.\n")
   })
 }
 
@@ -1541,7 +1507,7 @@ test "--model can't be repeated, or used to bring images back" with scenarios {
   with_four_models(() => {
     more =
       each("--model wdr", "--model apu --move-to cold", "--look-in cold", "--restore-from cold")
-    expect refusal_of("{inputs} --model wdr {more}").contains("--model")
+    expect refusal_of("{previewing} --model wdr {more}").contains("--model")
   })
 }
 
@@ -1553,10 +1519,10 @@ test "a repeated --model is refused in either form, and the help doesn't offer i
 
     // A file's name isn't the option, and other options can still be repeated.
     write_file("--model", four_routers)
-    expect_moved(
+    expect_run(
       "--move-to x --move-to cold --model=wdr -- mirror --model upgrades.csv",
       wdr_move,
-      ["wdr/2.bin"],
+      moves: ["wdr/2.bin"],
     )
   })
 }
@@ -1570,7 +1536,7 @@ test "another model's input that can't be understood still stops the run" with s
     )
 
     write_file(file, contents)
-    expect refusal_of("{each(inputs, pruning)} --model wdr").contains(named)
+    expect refusal_of("{each(previewing, pruning)} --model wdr").contains(named)
   })
 }
 
@@ -1584,12 +1550,8 @@ test "another model's mistake stops an image from leaving, and stops nothing els
 
     write_file(file, contents)
     expect refusal_of("{pruning} --model wdr").contains(named)
-    expect_moved("{inputs} --model wdr", wdr_preview, [])
-    expect_moved(
-      "{pruning} --model apu",
-      "{apu_preview}Moved to cold storage: 0 images, 0 B.\n",
-      [],
-    )
+    expect_run("{previewing} --model wdr", wdr_preview)
+    expect_run("{pruning} --model apu", "{apu_preview}Moved to cold storage: 0 images, 0 B.\n")
   })
 }
 
@@ -1603,8 +1565,10 @@ test "a model's own checksums stop any run for it" with scenarios {
   with_four_models(() => {
     model = each("wdr", "apu")
     write_file("mirror/{model}/1.bin.sha256", "0".repeat(64))
-    expect refusal_of("{each(inputs, pruning)} --model {model}")
-      == "stepstone: {model}/1.bin: it doesn't match its checksum\n"
+    expect_refused(
+      "{each(previewing, pruning)} --model {model}",
+      "{model}/1.bin: it doesn't match its checksum",
+    )
   })
 }
 
@@ -1613,8 +1577,8 @@ test "another model's needless image isn't checked, and its cold folder isn't op
   with_four_models(() => {
     write_file("mirror/wdr-v2/1.bin.sha256", "0".repeat(64))
     write_file("cold/Nano M5/0.bin", "x")
-    scenarios.main_host().run_function(() => file_details.chmod("cold/Nano M5", 0))
-    expect_moved("{pruning} --model wdr", wdr_move, ["wdr/2.bin"])
+    set_mode("cold/Nano M5", 0)
+    expect_run("{pruning} --model wdr", wdr_move, moves: ["wdr/2.bin"])
     expect run_command("{pruning} --model 'nano m5'")
       == CommandResult { exit_code: 1, stderr: "stepstone: cold/Nano M5: access is denied\n" }
   })
@@ -1622,7 +1586,7 @@ test "another model's needless image isn't checked, and its cold folder isn't op
 
 test "two volunteers' runs at once act as if one ran after the other" with scenarios {
   with_four_models(() => {
-    other = each("{pruning} --model wdr-v2", "{pruning} --model wdr", pruning, inputs)
+    other = each("{pruning} --model wdr-v2", "{pruning} --model wdr", pruning, previewing)
     check_concurrent("{pruning} --model wdr", other)
   })
 }
@@ -1632,10 +1596,9 @@ test "two volunteers' runs at once act as if one ran after the other" with scena
 fn with_network(seed: Int, scene: fn(Network)) {
   var rng = random.new(seed)
   network = networks.draw(edit rng)
-  scenarios.run(main, autostart: false, () => {
+  with_machine(() => {
     network.write(edit rng)
-    write_file("cold/README", "")
-    if rng.chance(0.5) { scenarios.main_host().edit_disk(disk => disk.mount("cold")) }
+    if rng.chance(0.5) { mount_cold_storage() }
     scene(network)
   })
 }
@@ -1649,7 +1612,7 @@ fn make_missing_folders(network: Network) {
     expect lines[..lines.size - 1].sorted()
       == missing.map((name, why) => "stepstone: {name}: {why}").sorted()
 
-    scenarios.main_host().run_function(() => io.make_folders("mirror/{model.upper_ascii()}"))
+    make_folder("mirror/{model.upper_ascii()}")
     _ = missing.swap_remove(model)
   }
 }
@@ -1657,39 +1620,35 @@ fn make_missing_folders(network: Network) {
 test "on any network, just the images printed as leaving move, and the rules hold" (seed: u32)
     with scenarios {
   with_network(seed, network => {
-    var expected = all_files()
-    preview = run_command(inputs)
+    before = all_files()
+    preview = run_command(previewing)
     expect preview.exit_code == 0 and preview.stderr == ""
-    expect all_files() == expected
+    expect all_files() == before
 
     make_missing_folders(network)
     leavers = network.images.filter(image => preview.stdout.contains("  leave  {image.path()} ("))
-    for image in leavers {
-      expected["cold/{image.path()}"] =
-        expected.swap_remove("mirror/{image.path()}") else panic("a link is leaving")
-    }
+    expect_run(
+      pruning,
+      "{preview.stdout}Moved to cold storage: {audit.total(leavers)}.\n",
+      moves: leavers.map(image => image.path()),
+    )
 
-    expect run_command(pruning) == CommandResult {
-      stdout: "{preview.stdout}Moved to cold storage: {audit.total(leavers)}.\n",
-    }
-
-    expect all_files() == expected
-
+    pruned = all_files()
     survivors = network.images.filter(image => image.is_in_mirror())
     expect audit.is_safe(network, survivors) and not audit.has_spare(network, survivors)
-    expect run_command(pruning).exit_code == 0 and all_files() == expected
+    expect run_command(pruning).exit_code == 0 and all_files() == pruned
   })
 }
 
 test "on any network, the preview is true and leaves nothing out" (seed: u32) with scenarios {
-  with_network(seed, network => audit.check_preview(network, run_command(inputs).stdout))
+  with_network(seed, network => audit.check_preview(network, run_command(previewing).stdout))
 }
 
 test "on any network, just the staying images that fail their checksums stop a run" (seed: u32)
     with scenarios {
   with_network(seed, network => {
     make_missing_folders(network)
-    unchecked = run_command(inputs).stdout
+    unchecked = run_command(previewing).stdout
     survivors = network.images.filter(image => unchecked.contains("  keep   {image.path()} ("))
 
     var rng = random.new(seed), failing = List<networks.Image>()
@@ -1702,7 +1661,7 @@ test "on any network, just the staying images that fail their checksums stop a r
     }
 
     if not failing.is_empty() {
-      for command in [inputs, pruning] {
+      for command in [previewing, pruning] {
         message = refusal_of(command)
         expect network.images.filter(image => message.contains(" {image.path()}: ")) == failing
       }
@@ -1722,7 +1681,7 @@ test "the drawn networks bring out every kind of line in a preview" with scenari
   var previews = "", missing_folders = 0
   for seed in 0..40 {
     with_network(seed, network => {
-      preview = run_command(inputs).stdout
+      preview = run_command(previewing).stdout
       audit.check_preview(network, preview)
       previews += preview
       missing_folders += audit.missing_folders(network).size
@@ -1758,7 +1717,7 @@ fn check_each_model(seed: Int) -> Int {
   var moved = 0
   with_network(seed, network => {
     make_missing_folders(network)
-    whole = run_command(inputs).stdout
+    whole = run_command(previewing).stdout
     for model in networks.model_names {
       part = audit.part_for(network, model)
       option = "--model ' {model.upper_ascii()}'"
@@ -1767,15 +1726,15 @@ fn check_each_model(seed: Int) -> Int {
         continue
       }
 
-      preview = run_command("{inputs} {option}").stdout
+      preview = run_command("{previewing} {option}").stdout
       audit.check_preview(part, preview)
 
       leavers = part.images.filter(image => preview.contains("  leave  {image.path()} ("))
       expect leavers == part.images.filter(image => whole.contains("  leave  {image.path()} ("))
-      expect_moved(
+      expect_run(
         "{pruning} {option}",
         "{preview}Moved to cold storage: {audit.total(leavers)}.\n",
-        leavers.map(image => image.path()),
+        moves: leavers.map(image => image.path()),
       )
 
       expect audit.is_safe(network, network.images.filter(image => image.is_in_mirror()))
@@ -1798,7 +1757,7 @@ test "the drawn networks have plenty to move, one model at a time" with scenario
 }
 
 fn folders_in_mirror() -> List<Text> {
-  scenarios.main_host().run_function(() => {
+  on_machine(() => {
     io
       .walk("mirror", _ => true)
       .filter(entry => entry.stat.kind == :folder)
@@ -1813,9 +1772,7 @@ fn make_folders_asked_for(network: Network) -> List<networks.Image> {
   expect refusal_of(restoring) == message and folders_in_mirror() == folders
 
   named = network.images.filter(image => message.contains(" {image.path()}: "))
-  for image in named {
-    scenarios.main_host().run_function(() => io.make_folders("mirror/{image.folder}"))
-  }
+  for image in named { make_folder("mirror/{image.folder}") }
 
   named
 }
@@ -1830,9 +1787,8 @@ fn check_restore(seed: Int) -> (Int, Int) {
       or whole.links.any(link => image == link.image or image == link.leads_to)
   )
 
-  scenarios.run(main, autostart: false, () => {
+  with_machine(() => {
     Network { ..whole, images: mirrored }.write(edit rng)
-    write_file("cold/README", "")
     for image in whole.images {
       if not mirrored.has(image) or rng.chance(0.3) {
         write_file("cold/{image.path()}", image.contents)
@@ -1849,9 +1805,10 @@ fn check_restore(seed: Int) -> (Int, Int) {
     expect named == fetched.filter(image => not first_folders.has(image.folder))
 
     total = audit.total(fetched)
-    expect_restored(
+    expect_run(
+      restoring,
       "{shown}Restored from cold storage: {total}.\n",
-      fetched.map(image => image.path()),
+      restores: fetched.map(image => image.path()),
     )
 
     expect folders_in_mirror() == folders
@@ -1860,7 +1817,7 @@ fn check_restore(seed: Int) -> (Int, Int) {
     expect audit.is_restored(whole, after)
     expect fetched.all(spare => not audit.is_restored(whole, after.filter(image => image != spare)))
 
-    preview = run_command(inputs).stdout
+    preview = run_command(previewing).stdout
     audit.check_preview(Network { ..whole, images: after }, preview)
     expect shown.replace("  fetch  ", "  keep   ")
       == "{preview}Coming back: {total}. Nothing leaves in this run.\n"
@@ -1889,9 +1846,8 @@ test "on any network, just the returning images that fail a checksum of theirs s
 ) with scenarios {
   var rng = random.new(seed), failing = List<networks.Image>()
   whole = networks.draw(edit rng)
-  scenarios.run(main, autostart: false, () => {
+  with_machine(() => {
     Network { ..whole, images: [], links: [], others: Map() }.write(edit rng)
-    write_file("cold/README", "")
     for image in whole.images { write_file("cold/{image.path()}", image.contents) }
     returning = make_folders_asked_for(whole)
 
