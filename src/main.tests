@@ -10,6 +10,10 @@ import server/scenarios {
 }
 import ./audit
 import ./networks { Network }
+import ./scenes/wdr3600 {
+  bring_tona_back, just_gurb, tona_is_back, tonas_images, tonas_preview, with_pruned_wdr3600,
+  with_tona_retired, with_wdr3600,
+}
 import ./scenes/machine {
   ColdDisk, all_files, edit_disk, expect_refused, expect_run, looking, make_folder, make_link,
   mount_cold_storage, on_machine, previewing, pruning, refusal_of, rename, restoring, set_mode,
@@ -382,28 +386,6 @@ test "an image that's uploaded during its move survives, up to the removal itsel
 
 // What follows makes mistakes in the tables and the files of one model.
 
-// There are two ways from 15.05 to 23.05, and 19.07 is the smaller stepping stone.
-fn with_wdr3600(routers: Str, scene: fn()) {
-  with_machine(() => {
-    write_file("routers.csv", "router,model,version,target,status\n{routers}\n")
-    write_file(
-      "upgrades.csv",
-      """
-        model,from,to
-        wdr3600,15.05,18.06
-        wdr3600,15.05,19.07
-        wdr3600,18.06,23.05
-        wdr3600,19.07,23.05
-        """,
-    )
-    write_file("mirror/wdr3600/15.05.bin", "a".repeat(10))
-    write_file("mirror/wdr3600/18.06.bin", "b".repeat(30))
-    write_file("mirror/wdr3600/19.07.bin", "c".repeat(20))
-    write_file("mirror/wdr3600/23.05.bin", "d".repeat(40))
-    scene()
-  })
-}
-
 test "a mistyped target protects its model, and other models are still pruned" with scenarios {
   routers = """
     Gurb,wdr3600,15.05,23.5,
@@ -573,7 +555,7 @@ test "a refusal names any number of routers, and they can't steer the terminal" 
 }
 
 test "a cut-off stepping stone stops a preview and a move" with scenarios {
-  with_wdr3600("Gurb,wdr3600,15.05,23.05,", () => {
+  with_wdr3600(just_gurb, () => {
     write_file("mirror/wdr3600/18.06.bin", "b")
     write_file(
       "mirror/wdr3600/18.06.bin.sha256",
@@ -585,7 +567,7 @@ test "a cut-off stepping stone stops a preview and a move" with scenarios {
 }
 
 test "so does a checksum file that doesn't begin with a sum" with scenarios {
-  with_wdr3600("Gurb,wdr3600,15.05,23.05,", () => {
+  with_wdr3600(just_gurb, () => {
     write_file("mirror/wdr3600/23.05.bin.sha256", "<html>404 Not Found</html>\n")
     expect_refused(
       each(previewing, pruning),
@@ -603,7 +585,7 @@ test "a missing folder and a failed checksum don't hide each other" with scenari
 }
 
 test "good checksums pass, a leaving image isn't checked, and checksum files stay" with scenarios {
-  with_wdr3600("Gurb,wdr3600,15.05,23.05,", () => {
+  with_wdr3600(just_gurb, () => {
     write_file("mirror/wdr3600/18.06.bin.sha256", "{"0".repeat(64)}  18.06.bin\n")
     write_file(
       "mirror/wdr3600/19.07.bin.sha256",
@@ -643,52 +625,12 @@ test "good checksums pass, a leaving image isn't checked, and checksum files sta
 
 // What follows brings images back from cold storage.
 
-// Only 23.05 is left in the mirror, with the checksum file of 19.07.
-fn with_pruned_wdr3600(routers: Str, scene: fn()) {
-  with_wdr3600(routers, () => {
-    for version in ["15.05", "18.06", "19.07"] {
-      file = "wdr3600/{version}.bin"
-      write_file("cold/{file}", read_file("mirror/{file}") else panic("it was written"))
-      scenarios.remove_file("mirror/{file}")
-    }
-
-    write_file(
-      "mirror/wdr3600/19.07.bin.sha256",
-      "2bc3a47fe2deed4e05a0beb6851cbc94b76abf71c60c8138c1d3d0cb07f01e3e  19.07.bin\n",
-    )
-    scene()
-  })
-}
-
-const tona_is_back = "Gurb,wdr3600,23.05,23.05,\nTona,wdr3600,15.05,23.05,active"
-
-const tonas_preview = """
-  wdr3600
-    fetch  wdr3600/15.05.bin (10 B)
-             installed on Tona
-    fetch  wdr3600/19.07.bin (20 B)
-             stepping stone for Tona
-    keep   wdr3600/23.05.bin (40 B)
-             installed on Gurb
-             target of Tona
-    route  15.05 > 19.07 > 23.05 for Tona
-
-  Not images, so left alone
-    wdr3600/19.07.bin.sha256
-
-  Staying: 3 images, 70 B. Leaving: 0 images, 0 B.
-  Coming back: 2 images, 30 B. Nothing leaves in this run.
-
-  """
-
 test "looking in cold storage shows what would come back, and changes nothing" with scenarios {
-  with_pruned_wdr3600(tona_is_back, () => { expect_run(looking, tonas_preview) })
+  with_pruned_wdr3600(() => { expect_run(looking, tonas_preview) })
 }
-
-const tonas_images: List<Text> = ["wdr3600/15.05.bin", "wdr3600/19.07.bin"]
 
 test "a restore copies what was previewed, and a second run copies nothing" with scenarios {
-  with_pruned_wdr3600(tona_is_back, () => {
+  with_pruned_wdr3600(() => {
     expect_run(
       restoring,
       "{tonas_preview}Restored from cold storage: 2 images, 30 B.\n",
@@ -795,7 +737,7 @@ test "installed images come back without a route, once they have a folder, and n
 
 test "an image that doesn't fit is named and leaves nothing behind, and the next comes back"
     with scenarios {
-  with_pruned_wdr3600(tona_is_back, () => {
+  with_pruned_wdr3600(() => {
     write_file("cold/wdr3600/15.05.bin", "a".repeat(900))
     var expected = all_files()
     expected["mirror/wdr3600/19.07.bin"] = List.filled(20, u8('c'))
@@ -839,7 +781,7 @@ test "whatever fails, a restore only adds whole images, and another run finishes
 }
 
 test "a restore frees the room of old drafts, needed or not, and of nothing else" with scenarios {
-  with_pruned_wdr3600(tona_is_back, () => {
+  with_pruned_wdr3600(() => {
     drafts = ["mirror/old/.stepstone-partial", "mirror/wdr3600/.stepstone-partial"]
     for file in drafts { write_file(file, "part of an image") }
     expect run_command(previewing).stdout.contains("  old/.stepstone-partial\n")
@@ -859,7 +801,7 @@ test "a restore frees the room of old drafts, needed or not, and of nothing else
 }
 
 test "a draft that can't be removed is a failure, but the images still come back" with scenarios {
-  with_pruned_wdr3600(tona_is_back, () => {
+  with_pruned_wdr3600(() => {
     write_file("mirror/old/.stepstone-partial", "part of an image")
     set_mode("mirror/old", 0o555)
     result = run_command(restoring)
@@ -869,7 +811,7 @@ test "a draft that can't be removed is a failure, but the images still come back
 }
 
 test "nothing comes back if nobody reads the report" with scenarios {
-  with_pruned_wdr3600(tona_is_back, () => {
+  with_pruned_wdr3600(() => {
     before = all_files()
     process = start_command(restoring)
     process.close_output()
@@ -878,7 +820,7 @@ test "nothing comes back if nobody reads the report" with scenarios {
 }
 
 test "a restore takes turns with any other run" with scenarios {
-  with_pruned_wdr3600(tona_is_back, () => {
+  with_pruned_wdr3600(() => {
     write_file("gurb.csv", "router,model,version,target\nGurb,wdr3600,23.05,23.05")
     other = each(restoring, looking, previewing, "mirror gurb.csv upgrades.csv --move-to cold")
     check_concurrent(restoring, other)
@@ -886,7 +828,7 @@ test "a restore takes turns with any other run" with scenarios {
 }
 
 test "a cut-off image doesn't come back" with scenarios {
-  with_pruned_wdr3600(tona_is_back, () => {
+  with_pruned_wdr3600(() => {
     write_file("cold/wdr3600/19.07.bin", "c".repeat(12))
     expect_refused(
       each(looking, restoring),
@@ -896,7 +838,7 @@ test "a cut-off image doesn't come back" with scenarios {
 }
 
 test "nor does one whose path is taken by an empty file, a folder or a broken link" with scenarios {
-  with_pruned_wdr3600(tona_is_back, () => {
+  with_pruned_wdr3600(() => {
     on_machine(() => match each("file", "folder", "link") {
       "file" => io.save("mirror/wdr3600/15.05.bin", "")
       "folder" => io.make_folders("mirror/wdr3600/15.05.bin")
@@ -911,7 +853,7 @@ test "nor does one whose path is taken by an empty file, a folder or a broken li
 }
 
 test "a broken link that a restore mends is reported as it will be afterward" with scenarios {
-  with_pruned_wdr3600(tona_is_back, () => {
+  with_pruned_wdr3600(() => {
     make_link("mirror/stable", "wdr3600/old.bin")
     make_link("mirror/wdr3600/old.bin", "../wdr3600/15.05.bin")
     make_link("mirror/absolute", "/here/mirror/wdr3600/19.07.bin")
@@ -931,7 +873,7 @@ test "a broken link that a restore mends is reported as it will be afterward" wi
 }
 
 test "a broken link with a doubled slash is listed, and doesn't stop a restore" with scenarios {
-  with_pruned_wdr3600(tona_is_back, () => {
+  with_pruned_wdr3600(() => {
     make_link("mirror/wdr3600/latest", "/here/mirror//wdr3600/gone.bin")
     stdout = tonas_preview.replace("left alone\n", "left alone\n  wdr3600/latest\n")
     expect run_command(looking) == CommandResult { stdout }
@@ -944,7 +886,7 @@ test "a broken link with a doubled slash is listed, and doesn't stop a restore" 
 }
 
 test "a restore is refused if such a link would let a returning image leave again" with scenarios {
-  with_pruned_wdr3600(tona_is_back, () => {
+  with_pruned_wdr3600(() => {
     make_link("mirror/wdr3600/18.06.bin", "15.05.bin")
     expect refusal_of(each(looking, restoring))
       == "stepstone: wdr3600/19.07.bin: it would leave again, once a broken link in the mirror works"
@@ -971,7 +913,7 @@ fn draw_target(edit rng: random.Rng) -> Text {
 // Returns what the restore printed.
 fn check_drawn_links(seed: Int) -> Text {
   var rng = random.new(seed), printed = ""
-  with_pruned_wdr3600(tona_is_back, () => {
+  with_pruned_wdr3600(() => {
     for link in drawn_links {
       target = draw_target(edit rng)
       on_machine(() => {
@@ -1008,7 +950,7 @@ test "the drawn links are mended, left broken and refused" with scenarios {
 }
 
 test "a restore's refusal names every image at fault, and no other" with scenarios {
-  with_pruned_wdr3600(tona_is_back, () => {
+  with_pruned_wdr3600(() => {
     for file in ["15.05.bin", "18.06.bin", "23.05.bin.sha256"] {
       write_file("mirror/wdr3600/{file}", "")
     }
@@ -1022,7 +964,7 @@ test "a restore's refusal names every image at fault, and no other" with scenari
 }
 
 test "a restore needs separate cold storage, with one image of each version" with scenarios {
-  with_pruned_wdr3600(tona_is_back, () => {
+  with_pruned_wdr3600(() => {
     option = "{previewing} {each("--look-in", "--restore-from")}"
     expect_refused("{option} x", "x: no such file or folder")
     expect refusal_of("{option} cold/README").contains("cold/README: ")
@@ -1036,7 +978,7 @@ test "a restore needs separate cold storage, with one image of each version" wit
 }
 
 test "a run takes only one of the options that name cold storage" with scenarios {
-  with_pruned_wdr3600(tona_is_back, () => {
+  with_pruned_wdr3600(() => {
     command =
       each("{restoring} --move-to cold", "{looking} --move-to cold", "{restoring} --look-in cold")
     expect refusal_of(command).contains("only one of --move-to, --look-in and --restore-from")
@@ -1044,19 +986,6 @@ test "a run takes only one of the options that name cold storage" with scenarios
 }
 
 // What follows takes an image to cold storage and back.
-
-// Pruning sends 18.06 away, until `bring_tona_back`.
-fn with_tona_retired(cold_disk: ColdDisk, scene: fn()) {
-  with_wdr3600("Gurb,wdr3600,15.05,23.05,\nTona,wdr3600,18.06,23.05,retired", () => {
-    if cold_disk == :separate { mount_cold_storage() }
-    scene()
-  })
-}
-
-fn bring_tona_back() {
-  routers = read_file("routers.csv") else panic("it was written")
-  write_file("routers.csv", routers.replace("retired", "active"))
-}
 
 data Permissions { mode: Int, user: Int = 0, group: Int = 0 }
 
@@ -1150,7 +1079,7 @@ test "a file that cold storage already had keeps its own permissions" with scena
 }
 
 test "a restore doesn't remake a renamed folder, so pruning is still refused" with scenarios {
-  with_tona_retired(:same, () => {
+  with_tona_retired(() => {
     expect run_command(pruning).exit_code == 0
     rename("mirror/wdr3600", "mirror/tl-wdr3600")
     bring_tona_back()
@@ -1166,7 +1095,7 @@ test "a restore doesn't remake a renamed folder, so pruning is still refused" wi
 
 test "another spelling, a file or a link doesn't pass for a returning image's folder"
     with scenarios {
-  with_pruned_wdr3600(tona_is_back, () => {
+  with_pruned_wdr3600(() => {
     rename("mirror/wdr3600", "mirror/WDR3600")
     match each("nothing", "file", "link") {
       "file" => write_file("mirror/wdr3600", "notes")
@@ -1200,7 +1129,7 @@ test "a missing folder doesn't hide a restore's other mistakes, nor they it" wit
 const sum_of_18_06 = "7a3f7ddc3d6aa0a3fb4fb4c965e0c3f37991ce1be5ed24fc98dcd318cb287e32"
 
 test "a cut-off image doesn't come back once its folder is spelled another way" with scenarios {
-  with_tona_retired(:same, () => {
+  with_tona_retired(() => {
     write_file("mirror/wdr3600/18.06.bin.sha256", "{sum_of_18_06}  18.06.bin\n")
     expect run_command(pruning).exit_code == 0
     write_file("cold/wdr3600/18.06.bin", "b")
