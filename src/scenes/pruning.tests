@@ -1,4 +1,4 @@
-// Previews and prunes a small mirror of three models, on disks that may fail.
+// Previews and prunes small mirrors, on disks that may fail.
 import file_changes
 import io
 import sim
@@ -6,9 +6,10 @@ import server/scenarios {
   CommandResult, check_concurrent, read_file, run_command, start_command, write_file,
 }
 import ./machine {
-  ColdDisk, edit_disk, expect_refused, on_machine, previewing, pruning, refusal_of, set_mode,
-  set_nfs, with_machine,
+  ColdDisk, all_files, edit_disk, expect_refused, expect_run, on_machine, previewing, pruning,
+  refusal_of, set_mode, set_nfs, with_machine,
 }
+import ./wdr3600 { just_gurb, with_wdr3600 }
 
 with scenarios
 
@@ -195,6 +196,34 @@ test "the mirror and cold storage can each be a whole disk, with a lost+found" {
   })
 }
 
+test "a preview reads a spreadsheet's tables, and an ending in capitals" {
+  with_wdr3600(just_gurb, () => {
+    header = "\u{feff}Target;Notes;Router;Model;Version\r\n;;;;\r\n"
+    row = "23.05;\"teulada, nord\r\nclaus al bar\";Gurb; WDR3600 ;15.05\r\n"
+    write_file("routers.csv", header + row)
+    with_commas = read_file("upgrades.csv") else panic("it was written")
+    write_file("upgrades.csv", with_commas.replace(",", "\t"))
+    scenarios.remove_file("mirror/wdr3600/18.06.bin")
+    write_file("mirror/wdr3600/18.06.IMG.GZ", "b".repeat(1500))
+    stdout = """
+      wdr3600
+        keep   wdr3600/15.05.bin (10 B)
+                 installed on Gurb
+        leave  wdr3600/18.06.IMG.GZ (1.5 kB)
+        keep   wdr3600/19.07.bin (20 B)
+                 stepping stone for Gurb
+        keep   wdr3600/23.05.bin (40 B)
+                 target of Gurb
+        route  15.05 > 19.07 > 23.05 for Gurb
+
+      Staying: 3 images, 70 B. Leaving: 1 image, 1.5 kB.
+
+      """
+
+    expect_run(previewing, stdout)
+  })
+}
+
 test "sizes are in powers of a thousand" {
   with_mirror(() => {
     write_file("mirror/old/1.bin", "x".repeat(1500))
@@ -236,6 +265,41 @@ test "a different file in cold storage is never replaced, and the rest still mov
     }
 
     expect read_file("cold/wdr/0.bin") == other and images_in("mirror").has("wdr/0.bin")
+  })
+}
+
+test "of two images that cold storage has a file for, only the identical one leaves" {
+  with_wdr3600(just_gurb, () => {
+    write_file("mirror/wdr3600/14.07.bin", "zzzzzzzz")
+    write_file("cold/wdr3600/14.07.bin", "zzzzzzzy")
+    write_file("cold/wdr3600/18.06.bin", "b".repeat(30))
+    var expected = all_files()
+    _ = expected.swap_remove("mirror/wdr3600/18.06.bin")
+    first_report = """
+      wdr3600
+        leave  wdr3600/14.07.bin (8 B)
+        keep   wdr3600/15.05.bin (10 B)
+                 installed on Gurb
+        leave  wdr3600/18.06.bin (30 B)
+        keep   wdr3600/19.07.bin (20 B)
+                 stepping stone for Gurb
+        keep   wdr3600/23.05.bin (40 B)
+                 target of Gurb
+        route  15.05 > 19.07 > 23.05 for Gurb
+
+      Staying: 3 images, 70 B. Leaving: 2 images, 38 B.
+
+      """
+
+    result = run_command(pruning)
+    expect result.stdout == "{first_report}Moved to cold storage: 1 image, 30 B.\n"
+    expect result.exit_code == 1 and result.stderr.contains("wdr3600/14.07.bin")
+    expect all_files() == expected
+
+    next_report = first_report
+      .replace("  leave  wdr3600/18.06.bin (30 B)\n", "")
+      .replace("2 images, 38 B", "1 image, 8 B")
+    expect_run(previewing, next_report)
   })
 }
 

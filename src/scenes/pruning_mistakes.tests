@@ -1,6 +1,8 @@
 // Makes mistakes in the tables and the files of one model, and then previews or prunes.
 import server/scenarios { CommandResult, read_file, run_command, write_file }
-import ./machine { expect_refused, make_folder, previewing, pruning, refusal_of }
+import ./machine {
+  expect_refused, expect_run, make_folder, previewing, pruning, refusal_of, rename,
+}
 import ./wdr3600 { just_gurb, with_wdr3600 }
 
 with scenarios
@@ -44,6 +46,42 @@ test "a mistyped target protects its model, and other models are still pruned" {
       """
 
     expect run_command(pruning) == CommandResult { stdout }
+  })
+}
+
+test "a mistyped version protects its model, and empty or hidden files aren't images" {
+  with_wdr3600("Vic,wdr3600,15.5,23.05,", () => {
+    write_file("mirror/wdr3600/18.06.bin", "")
+    rename("mirror/wdr3600/19.07.bin", "mirror/wdr3600/.19.07.bin")
+    write_file("mirror/lost+found/1.bin", "orphan")
+    stdout = """
+      wdr3600
+        keep   wdr3600/15.05.bin (10 B)
+                 protected by the unknown version of Vic
+        keep   wdr3600/23.05.bin (40 B)
+                 protected by the unknown version of Vic
+
+      Not images, so left alone
+        wdr3600/.19.07.bin
+        wdr3600/18.06.bin
+
+      Warnings
+        wdr3600: Vic runs 15.5, which is in neither the mirror nor the upgrade table
+
+      Staying: 2 images, 50 B. Leaving: 0 images, 0 B.
+      Moved to cold storage: 0 images, 0 B.
+
+      """
+
+    expect_run(pruning, stdout)
+  })
+}
+
+test "two ditto marks that would hide a router stop a move" {
+  with_wdr3600(just_gurb, () => {
+    rows = "Gurb,wdr3600,23.05,23.05,\"\nVic,wdr3600,15.05,23.05,\"\n"
+    write_file("routers.csv", "router,model,version,target,notes\n{rows}")
+    expect_refused(pruning, "routers.csv: line 2: a quote isn't closed until a later row")
   })
 }
 

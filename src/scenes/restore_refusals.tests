@@ -56,7 +56,9 @@ test "a restore needs separate cold storage, with one image of each version" {
     option = "{previewing} {each("--look-in", "--restore-from")}"
     expect_refused("{option} x", "x: no such file or folder")
     expect refusal_of("{option} cold/README").contains("cold/README: ")
-    for cold in ["mirror", "mirror/wdr3600", "."] {
+
+    write_file("mirror/cold/wdr3600/19.07.bin", "c".repeat(20))
+    for cold in ["mirror", "mirror/wdr3600", "mirror/cold", "."] {
       expect refusal_of("{option} {cold}").contains("have to be separate folders")
     }
 

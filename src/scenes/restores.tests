@@ -5,9 +5,9 @@ import server/scenarios {
 }
 import ./machine {
   all_files, edit_disk, expect_run, looking, make_folder, on_machine, previewing, refusal_of,
-  restoring, set_mode, set_nfs,
+  rename, restoring, set_mode, set_nfs,
 }
-import ./wdr3600 { tonas_images, tonas_preview, with_pruned_wdr3600, with_wdr3600 }
+import ./wdr3600 { just_gurb, tonas_images, tonas_preview, with_pruned_wdr3600, with_wdr3600 }
 
 with scenarios
 
@@ -180,6 +180,37 @@ test "a restore frees the room of old drafts, needed or not, and of nothing else
     expect run_command(restoring).stdout.ends_with("Restored from cold storage: 2 images, 30 B.\n")
     expect drafts.all(file => read_file(file) is none)
     expect others.all(file => read_file(file) is not none)
+  })
+}
+
+test "a restore doesn't list old drafts, and they're gone from the next preview" {
+  with_pruned_wdr3600(just_gurb, () => {
+    scenarios.remove_file("mirror/wdr3600/19.07.bin.sha256")
+    rename("cold/wdr3600/15.05.bin", "mirror/wdr3600/15.05.bin")
+    write_file("mirror/wdr3600/.stepstone-partial", "ccc")
+    write_file("mirror/apu2/.stepstone-partial", "e")
+    report = """
+      wdr3600
+        keep   wdr3600/15.05.bin (10 B)
+                 installed on Gurb
+        fetch  wdr3600/19.07.bin (20 B)
+                 stepping stone for Gurb
+        keep   wdr3600/23.05.bin (40 B)
+                 target of Gurb
+        route  15.05 > 19.07 > 23.05 for Gurb
+
+      Staying: 3 images, 70 B. Leaving: 0 images, 0 B.
+
+      """
+
+    totals = """
+      Coming back: 1 image, 20 B. Nothing leaves in this run.
+      Restored from cold storage: 1 image, 20 B.
+
+      """
+
+    expect run_command(restoring) == CommandResult { stdout: report + totals }
+    expect_run(previewing, report.replace("fetch", "keep "))
   })
 }
 
