@@ -1,4 +1,5 @@
-// Short ways to write the models that tests use.
+// Short ways to write, or to generate, the models that tests use.
+import random { Rng }
 import ./models { Image, Images, Model, Router, Upgrades, Version }
 
 pub fn versions(names: Str) -> List<Version> { names.words().map(name => "{name}") }
@@ -36,4 +37,26 @@ pub fn model(sized: Str, steps: Str, routers: Str) -> Model {
   }
 
   built
+}
+
+pub fn one_of(edit rng: Rng, choices: [Text]) -> Text { choices[rng.below(choices.size)] }
+
+// With so few numbers, the parts of a generated model often name the same version.
+pub type Few = Int where 0 <= it <= 5
+
+// Makes an image of each version and size.
+pub fn numbered_images(sizes: [(Few, Few)]) -> Images { images(sized_versions(sizes)) }
+
+pub fn numbered_model(sizes: [(Few, Few)], steps: [(Few, Few)], routers: [(Few?, Few)]) -> Model {
+  model(
+    sized_versions(sizes),
+    steps.map(((from, to)) => "{from}>{to}").join(" "),
+    routers
+      .map(((version, target)) => "{version.map(known => "{known}") else "?"}>{target}")
+      .join(" "),
+  )
+}
+
+fn sized_versions(sizes: [(Few, Few)]) -> Text {
+  sizes.map(((version, size)) => "{version}:{size + 1}").join(" ")
 }

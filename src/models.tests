@@ -1,4 +1,5 @@
 import random
+import ./examples { one_of }
 
 // Each list has the ways in which one character of a name may be typed or stored.
 const spellings: List<List<Text>> = [
@@ -14,8 +15,6 @@ const spellings: List<List<Text>> = [
 ]
 
 const invisible: List<Text> = ["", "", "\u{ad}", "\u{200b}", "\u{200e}", "\u{2060}", "\u{feff}"]
-
-fn one_of(edit rng: random.Rng, choices: [Text]) -> Text { choices[rng.below(choices.size)] }
 
 // Spells an x and then these characters, in any way that reads the same.
 fn spell(edit rng: random.Rng, characters: [Int]) -> Text {

@@ -6,6 +6,7 @@ import io
 import random { Rng }
 import sha256
 import server/scenarios { write_file }
+import ./examples { one_of }
 
 // Models and versions are in lower case here, however they're spelled in the files.
 pub data Image { model: Text, version: Text, folder: Text, name: Text, contents: Text }
@@ -34,8 +35,6 @@ const versions: List<Text> = ["1a", "2b", "3c", "4d", "5e", "6f", "7g"]
 const endings: List<Text> = [
   ".bin", ".img", ".img.gz", ".itb", ".npk", ".tar", ".tar.gz", ".trx", ".ubi",
 ]
-
-pub fn one_of(edit rng: Rng, choices: [Text]) -> Text { choices[rng.below(choices.size)] }
 
 fn any_case(edit rng: Rng, name: Str) -> Text {
   if rng.chance(0.3) { name.upper_ascii() } else { name }

@@ -1,5 +1,5 @@
 import random
-import ./examples { model, versions }
+import ./examples { Few, model, numbered_model, versions }
 import ./models { Image }
 
 fn survivors(images: Str, steps: Str, routers: Str) -> Text {
@@ -124,22 +124,12 @@ fn check_with_and_without_protection(network: Model) {
   if routers != network.routers { check_against_every_subset(Model { ..network, routers }) }
 }
 
-type Few = Int where 0 <= it <= 5
-
 test "any small model keeps the fewest bytes that are safe" (
   sizes: List<(Few, Few)>,
   steps: List<(Few, Few)>,
   routers: List<(Few?, Few)>,
 ) {
-  check_with_and_without_protection(
-    model(
-      sizes.map(((version, size)) => "{version}:{size + 1}").join(" "),
-      steps.map(((from, to)) => "{from}>{to}").join(" "),
-      routers
-        .map(((version, target)) => "{version.map(known => "{known}") else "?"}>{target}")
-        .join(" "),
-    )
-  )
+  check_with_and_without_protection(numbered_model(sizes, steps, routers))
 }
 
 // Generated models seldom leave a real choice of stepping stones, so these are built to.

@@ -1,5 +1,5 @@
 import random
-import ./examples { images, model, versions }
+import ./examples { Few, images, model, numbered_images, numbered_model, versions }
 import ./models { Image, Router }
 import ./plans
 
@@ -38,7 +38,7 @@ test "routers share a stepping stone, unless the search runs out of effort and s
   expect chosen.fetched.keys() == versions(expected) and chosen.is_smallest == (effort > 0)
 }
 
-// What follows is a slow model, written from the ticket's words. It calls nothing of `choose`'s.
+// What follows is a slow model of README.md's rules for a restore. It calls nothing of `choose`'s.
 
 fn reaches(network: Model, router: Router, brought: [Version]) -> Bool {
   usable = network.images.keys() + brought
@@ -92,27 +92,13 @@ fn check_against_every_subset(network: Model, stored: Images) {
   }
 }
 
-type Few = Int where 0 <= it <= 5
-
-fn sized(sizes: [(Few, Few)]) -> Text {
-  sizes.map(((version, size)) => "{version}:{size + 1}").join(" ")
-}
-
 test "any small model gets back the fewest bytes that are enough" (
   mirrored: List<(Few, Few)>,
   stored: List<(Few, Few)>,
   steps: List<(Few, Few)>,
   routers: List<(Few?, Few)>,
 ) {
-  network = model(
-    sized(mirrored),
-    steps.map(((from, to)) => "{from}>{to}").join(" "),
-    routers
-      .map(((version, target)) => "{version.map(known => "{known}") else "?"}>{target}")
-      .join(" "),
-  )
-
-  check_against_every_subset(network, images(sized(stored)))
+  check_against_every_subset(numbered_model(mirrored, steps, routers), numbered_images(stored))
 }
 
 // Generated models seldom leave a real choice of stepping stones, so these are built to.

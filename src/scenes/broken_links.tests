@@ -4,7 +4,7 @@ import io
 import random
 import unix { FileControl }
 import server/scenarios { CommandResult, run_command, write_file }
-import ../networks
+import ../examples { one_of }
 import ./machine { expect_run, looking, make_link, on_machine, previewing, refusal_of, restoring }
 import ./wdr3600 { tonas_images, tonas_preview, with_pruned_wdr3600 }
 
@@ -62,10 +62,10 @@ fn draw_target(edit rng: random.Rng) -> Text {
   ]
   names = drawn_links + ["15.05.bin", "15.05.bin", "19.07.bin", "23.05.bin", "gone.bin"]
   slashes: List<Text> = ["/", "/", "//", "///", "/./"]
-  start = if rng.chance(0.03) { "/here/cold/" } else { networks.one_of(edit rng, starts) }
-  end = if rng.chance(0.2) { networks.one_of(edit rng, ["/", "/.", "/..", "/1.bin"]) } else { "" }
-  path = start + networks.one_of(edit rng, names) + end
-  path.split('/').map(name => "{name}").join(networks.one_of(edit rng, slashes))
+  start = if rng.chance(0.03) { "/here/cold/" } else { one_of(edit rng, starts) }
+  end = if rng.chance(0.2) { one_of(edit rng, ["/", "/.", "/..", "/1.bin"]) } else { "" }
+  path = start + one_of(edit rng, names) + end
+  path.split('/').map(name => "{name}").join(one_of(edit rng, slashes))
 }
 
 // Returns what the restore printed.
