@@ -5,15 +5,15 @@ import io
 import printf
 import system
 import ./checksums
-import ./cold_storage { Mover, folder_of }
+import ./mover { Mover, folder_of }
 import ./mirror { Scope }
 import ./models { Image, Models, canonical }
 import ./permissions
 import ./plans { Plan }
 import ./report
-import ./restorer { Restorer }
-import ./returns { Return, choose }
-import ./stored
+import ./restore/copier { Copier }
+import ./restore/chooser { Return, choose }
+import ./restore/finder
 import ./tables
 
 // Carrying out a plan and restoring are the only ways in which this program changes a file.
@@ -23,8 +23,8 @@ claim never uses files except [
   io.Folder.lock,
   io.Folder.sync,
   Mover.carry_out,
-  Restorer.finish_earlier_runs,
-  Restorer.bring_back,
+  Copier.finish_earlier_runs,
+  Copier.bring_back,
 ]
 
 // Shows which firmware images can leave a mirror, while every router in service keeps its recovery
@@ -249,13 +249,13 @@ fn show_plans(options: Options, locked: read io.Folder? = none) -> Map<Text, Pla
   all_plans
 }
 
-fn read_cold_storage(options: Options, cold: Path, known: Models) -> stored.Found {
+fn read_cold_storage(options: Options, cold: Path, known: Models) -> finder.Found {
   {
-    cold_storage.check_separate(options.mirror.path(), cold)
-    stored.find_images(known, cold)
+    mover.check_separate(options.mirror.path(), cold)
+    finder.find_images(known, cold)
   } catch e {
     fail Failure.bad_input(match e {
-      cold_storage.Problem(problem) => problem.message()
+      mover.Problem(problem) => problem.message()
       io.Error(cause) => cause.unquoted()
     })
   }
@@ -329,7 +329,7 @@ fn needless(all_plans: Map<Text, Plan>, sources: Map<Text, Text>) -> List<Text> 
 // unless a mistake makes that unsafe.
 fn show_restore(options: Options, cold: Path, locked: read io.Folder? = none) -> List<Image> {
   claim never uses files except [files.read]
-  claim before choose(_, _, _) { read_inputs returned _ and stored.find_images returned _ }
+  claim before choose(_, _, _) { read_inputs returned _ and finder.find_images returned _ }
 
   // The report was printed, it keeps every new image, and all that it keeps has passed its checks.
   claim if succeeds {
@@ -373,7 +373,7 @@ fn show_restore(options: Options, cold: Path, locked: read io.Folder? = none) ->
   if not mistakes.is_empty() { fail Failure.mistakes(mistakes) }
   if locked is some(folder) { check_in_place(options, folder, has_printed: false) }
 
-  others = after.others.filter(file => not restorer.is_draft(file))
+  others = after.others.filter(file => not copier.is_draft(file))
   print(report.preview(all_plans, others, all_returns))
   print("Coming back: {report.total(returning)}. Nothing leaves in this run.\n")
   returning
@@ -449,11 +449,11 @@ fn prune(options: Options, cold: Path) {
 
   // It only succeeds if the plans were printed, and no move failed.
   claim if succeeds { show_plans returned _ }
-  claim if succeeds { cold_storage.Mover.move_image never failed }
+  claim if succeeds { Mover.move_image never failed }
 
   mover = Mover.open(options.mirror.path(), cold) catch e {
     fail Failure.bad_input(match e {
-      cold_storage.Problem(problem) => problem.message()
+      mover.Problem(problem) => problem.message()
       io.Error(cause) => cause.unquoted()
     })
   }
@@ -461,7 +461,7 @@ fn prune(options: Options, cold: Path) {
   check_in_place(options, mover.mirror, has_printed: false)
   mover.sync_earlier_moves(options.scope()) catch e { fail Failure.not_moved(e.unquoted()) }
 
-  var outcome = cold_storage.Outcome {}
+  var outcome = mover.Outcome {}
   all_plans = show_plans(options, mover.mirror)
   check_in_place(options, mover.mirror, has_printed: true)
   for _, plan in all_plans {
@@ -485,7 +485,7 @@ fn prune(options: Options, cold: Path) {
 
 fn restore(options: Options, cold: Path) {
   // The restorer locks the mirror, so it has to be opened before the images are chosen.
-  claim before show_restore(_, _, _) { Restorer.open returned _ }
+  claim before show_restore(_, _, _) { Copier.open returned _ }
 
   // A restore never makes a folder, which would tell --move-to that the model's name is right.
   claim never uses files except [
@@ -502,18 +502,16 @@ fn restore(options: Options, cold: Path) {
   ]
 
   // A refusal changes nothing, and the images that come back are the ones that were chosen.
-  claim before Restorer.finish_earlier_runs(_) { show_restore returned _ }
-  claim before Restorer.bring_back(_, images) {
+  claim before Copier.finish_earlier_runs(_) { show_restore returned _ }
+  claim before Copier.bring_back(_, images) {
     any show_restore(_, _, _) returned shown { shown == images }
   }
 
   claim if succeeds {
-    any Restorer.bring_back(_, _) returned outcome { outcome.failed.is_empty() }
+    any Copier.bring_back(_, _) returned outcome { outcome.failed.is_empty() }
   }
 
-  copier = Restorer.open(options.mirror.path(), cold) catch e {
-    fail Failure.bad_input(e.unquoted())
-  }
+  copier = Copier.open(options.mirror.path(), cold) catch e { fail Failure.bad_input(e.unquoted()) }
 
   check_in_place(options, copier.mirror, has_printed: false)
   returning = show_restore(options, cold, copier.mirror)

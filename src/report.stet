@@ -2,7 +2,7 @@
 import printf
 import ./models { Image, Router }
 import ./plans { Outlook, Plan, Role }
-import ./returns { Return }
+import ./restore/chooser { Return }
 
 table describe(role: Role) -> Str {
   :installed       => "installed on"

@@ -12,7 +12,7 @@ fn disk_with_a_stored_image() -> FakeDisk {
 with Fs, Disk, FileInfo, FileControl = disk_with_a_stored_image()
 
 fn restore() {
-  Restorer.open("mirror", "cold").restore_image(Image { file: "m/1.bin", bytes: 3 })
+  Copier.open("mirror", "cold").restore_image(Image { file: "m/1.bin", bytes: 3 })
 }
 
 fn restored_file() -> io.File { io.open("mirror/m/1.bin") }

@@ -1,7 +1,7 @@
 // Finds the images in cold storage that a restore could bring back.
 import io
-import ./mirror { parse_name, repair_folder }
-import ./models { Image, ImageSize, Images, Models, canonical }
+import ../mirror { parse_name, repair_folder }
+import ../models { Image, ImageSize, Images, Models, canonical }
 
 // `duplicates` has a line for each image that's of the same version as an earlier one, and so isn't
 // among `images`. Any of those refuses a restore.

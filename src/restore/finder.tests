@@ -1,6 +1,6 @@
 import file_details
 import system { FakeDisk }
-import ./examples
+import ../examples
 
 with Fs, Disk, FileInfo, FileControl = FakeDisk.new()
 

@@ -1,9 +1,9 @@
 // Copies images from cold storage to the same paths in the mirror.
 import io
-import ./cold_storage { Failed, Problem, folder_of }
-import ./mirror { repair_folder }
-import ./models { Image }
-import ./permissions
+import ../mover { Failed, Problem, folder_of }
+import ../mirror { repair_folder }
+import ../models { Image }
+import ../permissions
 
 // A copy has this name until it's whole. Runs take turns, so one for each folder is enough.
 const draft_name = ".stepstone-partial"
@@ -13,17 +13,17 @@ fn draft_in(folder: Str) -> Text { "{folder}/{draft_name}" }
 pub fn is_draft(file: Str) -> Bool { file == draft_in(folder_of(file)) }
 
 // Both folders are open, so that a link inside one can't lead a copy somewhere else.
-pub type Restorer { pub readonly mirror: io.Folder, cold: io.Folder, lock: io.Lock }
+pub type Copier { pub readonly mirror: io.Folder, cold: io.Folder, lock: io.Lock }
 
-pub fn Restorer.open(mirror: Path, cold: Path) -> Restorer {
+pub fn Copier.open(mirror: Path, cold: Path) -> Copier {
   folder = io.Folder.open_to_edit(mirror)
   lock = folder.lock()
-  Restorer { mirror: folder, cold: io.Folder.open_to_read(cold), lock }
+  Copier { mirror: folder, cold: io.Folder.open_to_read(cold), lock }
 }
 
 // An interrupted restore may have left a draft in any folder, even one that this run has nothing
 // for, or an image whose name a power cut could still undo. Returns a line for each failure.
-pub fn Restorer.finish_earlier_runs(self) -> List<Text> {
+pub fn Copier.finish_earlier_runs(self) -> List<Text> {
   claim never uses files except [files.read, io.Folder.sync, io.Folder.remove]
   claim before io.Folder.remove(folder, file, _) {
     folder.name == @mirror.name and any draft_in(_) returned name { file == name }
@@ -52,13 +52,13 @@ pub fn Restorer.finish_earlier_runs(self) -> List<Text> {
 
 pub data Outcome { restored: List<Image> = [], failed: List<Failed> = [] }
 
-pub fn Restorer.bring_back(self, images: [Image]) -> Outcome {
-  claim never uses files except [Restorer.restore_image]
+pub fn Copier.bring_back(self, images: [Image]) -> Outcome {
+  claim never uses files except [Copier.restore_image]
 
   // Just these images are tried, and each ends up listed as restored or as failed.
-  claim before Restorer.restore_image(_, image) { images.has(image) }
-  claim every image in images { Restorer.restore_image(_, image) called }
-  claim every image in result.restored { Restorer.restore_image(_, image) returned _ }
+  claim before Copier.restore_image(_, image) { images.has(image) }
+  claim every image in images { Copier.restore_image(_, image) called }
+  claim every image in result.restored { Copier.restore_image(_, image) returned _ }
   claim every image in images {
     result.restored.has(image) or result.failed.any(failed => failed.image == image)
   }
@@ -81,7 +81,7 @@ pub fn Restorer.bring_back(self, images: [Image]) -> Outcome {
   outcome
 }
 
-fn Restorer.restore_image(self, image: Image) {
+fn Copier.restore_image(self, image: Image) {
   claim never uses files except [
     files.read,
     io.Folder.create_new,
@@ -110,7 +110,7 @@ fn Restorer.restore_image(self, image: Image) {
         (any io.Folder.create_new(_, path, _, _, _) returned made {
           path == from and made.name == draft.name
         })
-          and cold_storage.was_opened(@cold, image.file, original)
+          and mover.was_opened(@cold, image.file, original)
           and bytes == image.bytes
       }
   }

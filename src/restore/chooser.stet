@@ -1,8 +1,8 @@
 // Decides which of a model's images come back from cold storage. Only this module can make a
 // Return, so the rules on that type hold for every one that's shown or carried out.
-import ./models { Images, Model, Router, Version }
-import ./routes { has_images, is_route }
-import ./sharing
+import ../models { Images, Model, Router, Version }
+import ../routes { has_images, is_route }
+import ../sharing
 
 // `stored` has the model's images in cold storage, and `fetched` has those that come back.
 pub type Return {

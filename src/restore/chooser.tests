@@ -1,7 +1,7 @@
 import random
-import ./examples { Few, images, model, numbered_images, numbered_model, versions }
-import ./models { Image, Router }
-import ./plans
+import ../examples { Few, images, model, numbered_images, numbered_model, versions }
+import ../models { Image, Router }
+import ../plans
 
 fn fetched(mirrored: Str, stored: Str, steps: Str, routers: Str) -> Text {
   choose(model(mirrored, steps, routers), images(stored)).fetched.keys().sorted().join(" ")
