@@ -4,7 +4,8 @@ import codec
 import file_details { open_regular_file }
 import io
 import sha256
-import ./mirror { Listing, below }
+import ./layout { below }
+import ./mirror { Listing }
 import ./models { Image }
 import ./plans { Plan }
 

@@ -5,7 +5,8 @@ import io
 import printf
 import system
 import ./checksums
-import ./mover { Mover, folder_of }
+import ./layout { below, folder_of }
+import ./mover { Mover }
 import ./mirror { Scope }
 import ./models { Image, Models, canonical }
 import ./permissions
@@ -265,7 +266,7 @@ fn read_cold_storage(options: Options, cold: Path, known: Models) -> finder.Foun
 fn taken_paths(mirror_path: Path, returning: [Image]) -> List<Text> {
   var lines = List<Text>()
   for image in returning {
-    is_taken = io.exists(mirror.below(mirror_path, image.file)) catch e {
+    is_taken = io.exists(below(mirror_path, image.file)) catch e {
       fail Failure.bad_input(e.unquoted())
     }
 

@@ -1,15 +1,9 @@
-// Finds the images in the mirror's folder, where each is named as in MODEL/VERSION.bin.
+// Finds the images in the mirror's folder, and lists what else is there.
 import file_details
 import io
 import system
+import ./layout { below, parse_name, repair_folder }
 import ./models { Image, ImageSize, Model, Models, Version, canonical }
-
-const image_endings: List<Text> = [
-  ".bin", ".img", ".img.gz", ".itb", ".npk", ".tar", ".tar.gz", ".trx", ".ubi",
-]
-
-// The top of a disk has this folder, which only root may read.
-pub const repair_folder = "lost+found"
 
 pub type Problem = same_version(Text, Text) | folder_link(Text) | unfollowed_link(Text)
 
@@ -19,15 +13,6 @@ pub fn Problem.message(self) -> Text {
     :folder_link(link) => "{link} is a link to a folder, and only links to files are understood"
     :unfollowed_link(link) => "{link} is a link that can't be followed inside the mirror"
   }
-}
-
-// Returns the model and the version that a path below the mirror stands for, if it names an image.
-pub fn parse_name(file: Str) -> (Text, Version)? {
-  [folder, name] = file.split('/').list() else return none
-  if folder.starts_with(".") or name.starts_with(".") { return none }
-  lower_name = name.lower_ascii()
-  ending = try image_endings.first_where(each_ending => lower_name.ends_with(each_ending))
-  (canonical(folder), canonical(lower_name.trim_suffix(ending)))
 }
 
 // The part of the mirror that a run prunes. A model is given by its canonical name.
@@ -67,7 +52,7 @@ pub fn Listing.namesakes(self, file: Str) -> List<Text> {
 // Adds the mirror's images to their models, and returns what else is there.
 pub fn add_images(edit models: Models, mirror: Path) -> Listing {
   var files = List<File>(), folders = Map<Text, List<Text>>(), irregular = List<Text>()
-  for entry in io.walk(mirror, enter: below => below != repair_folder) {
+  for entry in io.walk(mirror, enter: folder => folder != repair_folder) {
     if entry.stat.kind == :folder {
       if not entry.name.has('/') {
         folders.get_or_insert(canonical(entry.name), []).push(entry.name)
@@ -207,8 +192,4 @@ fn follow_link(entry: io.WalkEntry) -> io.Stat? {
 // into its place, or point a link at one.
 pub fn is_in_place(mirror: Path, opened: io.Folder) -> Bool {
   io.stat(mirror) is some(now) and opened.stat() is some(held) and now.is_same_file(held)
-}
-
-pub fn below(folder: Path, file: Str) -> Path {
-  folder.inside(file) else panic("an image's path comes from listing the mirror")
 }

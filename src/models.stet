@@ -10,8 +10,8 @@ pub type Upgrades = Map<Version, List<Version>>
 
 pub type ImageSize = Size where it > 0
 
-// A file in the mirror. `file` is its path below the mirror's folder.
-// `links` has the symbolic links that lead to it, and the image's own path if it's one of them.
+// A firmware file in the mirror or in cold storage. `file` is its path below either one. `links`
+// has the mirror's symbolic links that lead to it, and the image's own path if it's one of them.
 pub data Image { file: Text, bytes: ImageSize, links: List<Text> = [] }
 
 pub type Images = Map<Version, Image>

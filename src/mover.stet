@@ -3,7 +3,8 @@ import file_changes { PendingFile, SaveOptions }
 import file_details { set_metadata }
 import io
 import system { OpenFile }
-import ./mirror { Scope, repair_folder }
+import ./layout { folder_of, repair_folder }
+import ./mirror { Scope }
 import ./models { Image, canonical }
 import ./permissions { unless_refused }
 import ./plans { Plan }
@@ -251,5 +252,3 @@ fn have_same_bytes(first: io.File, second: io.File) -> Bool {
 
   true
 }
-
-pub fn folder_of(file: Str) -> Str { file.cut('/').0 }

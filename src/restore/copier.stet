@@ -1,7 +1,7 @@
 // Copies images from cold storage to the same paths in the mirror.
 import io
-import ../mover { Failed, Problem, folder_of }
-import ../mirror { repair_folder }
+import ../layout { folder_of, repair_folder }
+import ../mover { Failed, Problem }
 import ../models { Image }
 import ../permissions
 

@@ -1,6 +1,7 @@
 // Finds the images in cold storage that a restore could bring back.
 import io
-import ../mirror { parse_name, repair_folder }
+import ../layout { parse_name, repair_folder }
+import ../mirror
 import ../models { Image, ImageSize, Images, Models, canonical }
 
 // `duplicates` has a line for each image that's of the same version as an earlier one, and so isn't
