@@ -16,6 +16,7 @@ import ./restore/copier { Copier }
 import ./restore/chooser { Return, choose }
 import ./restore/finder
 import ./tables
+import ./transfers
 
 // Carrying out a plan and restoring are the only ways in which this program changes a file.
 claim never uses files except [
@@ -252,11 +253,11 @@ fn show_plans(options: Options, locked: read io.Folder? = none) -> Map<Text, Pla
 
 fn read_cold_storage(options: Options, cold: Path, known: Models) -> finder.Found {
   {
-    mover.check_separate(options.mirror.path(), cold)
+    transfers.check_separate(options.mirror.path(), cold)
     finder.find_images(known, cold)
   } catch e {
     fail Failure.bad_input(match e {
-      mover.Problem(problem) => problem.message()
+      transfers.Problem(problem) => problem.message()
       io.Error(cause) => cause.unquoted()
     })
   }
@@ -454,7 +455,7 @@ fn prune(options: Options, cold: Path) {
 
   mover = Mover.open(options.mirror.path(), cold) catch e {
     fail Failure.bad_input(match e {
-      mover.Problem(problem) => problem.message()
+      transfers.Problem(problem) => problem.message()
       io.Error(cause) => cause.unquoted()
     })
   }
@@ -462,7 +463,7 @@ fn prune(options: Options, cold: Path) {
   check_in_place(options, mover.mirror, has_printed: false)
   mover.sync_earlier_moves(options.scope()) catch e { fail Failure.not_moved(e.unquoted()) }
 
-  var outcome = mover.Outcome {}
+  var outcome = transfers.Outcome {}
   all_plans = show_plans(options, mover.mirror)
   check_in_place(options, mover.mirror, has_printed: true)
   for _, plan in all_plans {
@@ -475,7 +476,7 @@ fn prune(options: Options, cold: Path) {
 
   for failed in outcome.failed { _ = report_error(1, "{failed.image.file}: {failed.reason}") }
 
-  print("Moved to cold storage: {report.total(outcome.moved)}.\n")
+  print("Moved to cold storage: {report.total(outcome.done)}.\n")
   check_in_place(options, mover.mirror, has_printed: true)
   if not outcome.failed.is_empty() {
     fail Failure.not_moved(
@@ -525,7 +526,7 @@ fn restore(options: Options, cold: Path) {
   outcome = copier.bring_back(returning)
   for failed in outcome.failed { _ = report_error(1, "{failed.image.file}: {failed.reason}") }
 
-  print("Restored from cold storage: {report.total(outcome.restored)}.\n")
+  print("Restored from cold storage: {report.total(outcome.done)}.\n")
   check_in_place(options, copier.mirror, has_printed: true)
   if not outcome.failed.is_empty() {
     fail Failure.not_restored(

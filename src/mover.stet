@@ -8,38 +8,23 @@ import ./mirror { Scope }
 import ./models { Image, canonical }
 import ./permissions { unless_refused }
 import ./plans { Plan }
+import ./transfers { Outcome, Problem, check_separate, was_opened }
 
 const chunk_bytes = 1 << 20
-
-pub type Problem = overlaps_mirror | name_taken | being_written
-
-pub fn Problem.message(self) -> Text {
-  match self {
-    :overlaps_mirror => "cold storage and the mirror have to be separate folders"
-    :name_taken => "cold storage has another file of that name"
-    :being_written => "it's still being written"
-  }
-}
 
 // Both folders are open, so that a link inside one can't lead a move somewhere else.
 // The mirror is locked, since two runs with different tables could each move the stepping stone
 // that the other chose to keep.
 pub type Mover { pub readonly mirror: io.Folder, cold: io.Folder, lock: io.Lock }
 
-pub fn check_separate(mirror: Path, cold: Path) {
-  if io.is_within(cold, mirror) or io.is_within(mirror, cold) { fail Problem.overlaps_mirror }
-}
-
-// Cold storage is never created. If its disk isn't mounted, the images would only fill this one.
+// Cold storage is never created. If its disk isn't mounted, the images would only
+// copy_with_metadata this one.
 pub fn Mover.open(mirror: Path, cold: Path) -> Mover {
   check_separate(mirror, cold)
   folder = io.Folder.open_to_edit(mirror)
   lock = folder.lock()
   Mover { mirror: folder, cold: io.Folder.open_to_edit(cold), lock }
 }
-
-pub data Failed { image: Image, reason: Text }
-pub data Outcome { moved: List<Image> = [], failed: List<Failed> = [] }
 
 // No route needs any of these images, so it's safe to stop after any of them, or to skip one.
 pub fn Mover.carry_out(self, plan: Plan, edit outcome: Outcome) {
@@ -51,24 +36,12 @@ pub fn Mover.carry_out(self, plan: Plan, edit outcome: Outcome) {
     plan.kept.has(version) or Mover.move_image(_, image) called
   }
 
-  claim every Mover.move_image(_, image) returned _ { outcome.moved.has(image) }
+  claim every Mover.move_image(_, image) returned _ { outcome.done.has(image) }
   claim every Mover.move_image(_, image) failed _ {
     outcome.failed.any(failed => failed.image == image)
   }
 
-  for image in plan.leaving() {
-    @move_image(image) catch e {
-      reason = match e {
-        Problem(problem) => problem.message()
-        io.Error(cause) => cause.unquoted()
-      }
-
-      outcome.failed.push(Failed { image, reason })
-      continue
-    }
-
-    outcome.moved.push(image)
-  }
+  outcome.try_each(plan.leaving(), image => @move_image(image))
 }
 
 // An earlier run may have stopped between a move and its sync, and a power cut could still undo it.
@@ -138,7 +111,7 @@ fn Mover.copy_to_cold(self, file: Str) {
   claim never uses files except [
     files.read,
     file_changes.with_uncommitted_file_in,
-    fill,
+    copy_with_metadata,
     PendingFile.commit,
   ]
 
@@ -149,13 +122,13 @@ fn Mover.copy_to_cold(self, file: Str) {
 
   original = @mirror.open(file)
   file_changes.with_uncommitted_file_in(@cold, file, SaveOptions { overwrite: :nothing }, draft => {
-    fill(draft.file, original, @cold.name_of(file))
+    copy_with_metadata(draft.file, original, @cold.name_of(file))
     draft.commit()
   })
 }
 
 // Gives the draft the original's bytes, and its times and permissions if the disk can hold them.
-fn fill(draft: OpenFile, original: io.File, name: Str) {
+fn copy_with_metadata(draft: OpenFile, original: io.File, name: Str) {
   was = file_details.metadata_of(original)
   var at = 0
   original.fail_if_changed(() => original.read_with(chunk => {
@@ -205,12 +178,6 @@ fn Mover.secure_copy(self, file: Str) {
   // In this order, an upload can't slip past by ending between the two checks.
   if @mirror.is_open_for_writing(file) == true { fail Problem.being_written }
   if @mirror.stat(file) != before { fail @mirror.error(file, :changed) }
-}
-
-pub spec fn was_opened(folder: io.Folder, file: Str, opened: io.File) -> Bool {
-  any io.Folder.open(parent, path) returned found {
-    parent.name == folder.name and path == file and found.name == opened.name
-  }
 }
 
 // The system answers none if it can't tell.

@@ -1,9 +1,9 @@
 // Copies images from cold storage to the same paths in the mirror.
 import io
 import ../layout { folder_of, repair_folder }
-import ../mover { Failed, Problem }
 import ../models { Image }
 import ../permissions
+import ../transfers { Outcome, Problem, was_opened }
 
 // A copy has this name until it's whole. Runs take turns, so one for each folder is enough.
 const draft_name = ".stepstone-partial"
@@ -50,34 +50,19 @@ pub fn Copier.finish_earlier_runs(self) -> List<Text> {
   lines
 }
 
-pub data Outcome { restored: List<Image> = [], failed: List<Failed> = [] }
-
 pub fn Copier.bring_back(self, images: [Image]) -> Outcome {
   claim never uses files except [Copier.restore_image]
 
   // Just these images are tried, and each ends up listed as restored or as failed.
   claim before Copier.restore_image(_, image) { images.has(image) }
   claim every image in images { Copier.restore_image(_, image) called }
-  claim every image in result.restored { Copier.restore_image(_, image) returned _ }
+  claim every image in result.done { Copier.restore_image(_, image) returned _ }
   claim every image in images {
-    result.restored.has(image) or result.failed.any(failed => failed.image == image)
+    result.done.has(image) or result.failed.any(failed => failed.image == image)
   }
 
   var outcome = Outcome {}
-  for image in images {
-    @restore_image(image) catch e {
-      reason = match e {
-        Problem(problem) => problem.message()
-        io.Error(cause) => cause.unquoted()
-      }
-
-      outcome.failed.push(Failed { image, reason })
-      continue
-    }
-
-    outcome.restored.push(image)
-  }
-
+  outcome.try_each(images, image => @restore_image(image))
   outcome
 }
 
@@ -85,14 +70,14 @@ fn Copier.restore_image(self, image: Image) {
   claim never uses files except [
     files.read,
     io.Folder.create_new,
-    fill,
+    copy_and_sync,
     io.Folder.rename_new,
     io.Folder.remove,
   ]
 
   // Nothing is written, renamed or removed but a file that this call made in the mirror.
   claim before io.Folder.create_new(folder, _, _, _, _) { folder.name == @mirror.name }
-  claim before fill(draft, _, _) {
+  claim before copy_and_sync(draft, _, _) {
     any io.Folder.create_new(_, _, _, _, _) returned made { made.name == draft.name }
   }
 
@@ -106,11 +91,11 @@ fn Copier.restore_image(self, image: Image) {
       and into is none
       and to == image.file
       and durable
-      and any fill(draft, original, bytes) returned _ {
+      and any copy_and_sync(draft, original, bytes) returned _ {
         (any io.Folder.create_new(_, path, _, _, _) returned made {
           path == from and made.name == draft.name
         })
-          and mover.was_opened(@cold, image.file, original)
+          and was_opened(@cold, image.file, original)
           and bytes == image.bytes
       }
   }
@@ -124,7 +109,7 @@ fn Copier.restore_image(self, image: Image) {
   name = draft_in(folder_of(image.file))
   draft = @mirror.create_new(name, replacing: none, mode: 0o600)
   {
-    fill(draft, original, image.bytes)
+    copy_and_sync(draft, original, image.bytes)
     @mirror.rename_new(name, image.file)
   } catch e {
     @mirror.remove(name)
@@ -134,7 +119,7 @@ fn Copier.restore_image(self, image: Image) {
 
 // Makes the draft a durable copy of the original, and closes it. `bytes` is the size that the
 // original had when it was chosen and checked.
-fn fill(take draft: io.File, original: io.File, bytes: Size) {
+fn copy_and_sync(take draft: io.File, original: io.File, bytes: Size) {
   claim never uses files except [files.read, io.File.add, permissions.give, io.File.sync]
 
   claim if succeeds {
