@@ -15,6 +15,7 @@ import ./report
 import ./restore/copier { Copier }
 import ./restore/chooser { Return, choose }
 import ./restore/finder
+import ./restore/forecast
 import ./tables
 import ./transfers
 
@@ -337,7 +338,7 @@ fn show_restore(options: Options, cold: Path, locked: read io.Folder? = none) ->
   claim if succeeds {
     any report.preview(shown, _, _) returned text {
       io.write_stdout(text) returned _
-        and any mirror.after_restore(_, _, listing, _) returned after {
+        and any forecast.after_restore(_, _, listing, _) returned after {
           (any read_inputs(_) returned inputs { identical(inputs.listing, listing) })
             and every _, plan in shown {
               checksums.has_passed_after_restore(
@@ -362,7 +363,7 @@ fn show_restore(options: Options, cold: Path, locked: read io.Folder? = none) ->
   }
 
   mirror_path = options.mirror.path()
-  after = mirror.after_restore(mirror_path, inputs.models, inputs.listing, returning) catch e {
+  after = forecast.after_restore(mirror_path, inputs.models, inputs.listing, returning) catch e {
     fail Failure.bad_input(e.message())
   }
 

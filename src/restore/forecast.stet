@@ -1,0 +1,88 @@
+// Works out what the mirror will hold after a restore, without changing it. An image that comes
+// back may also mend the broken links that lead to it.
+import file_details
+import io
+import system
+import ../layout { below, parse_name }
+import ../mirror { Listing, Problem, add_image }
+import ../models { Image, Model, Models }
+
+// The mirror as a restore will leave it. `sources` gives each new image's file in cold storage.
+// That has the same path, unless the image is a link that's broken until the file is back.
+pub data Forecast { models: Models, others: List<Text>, sources: Map<Text, Text> }
+
+// Returns what a run will read once these images are back. It's all in the same
+// order too, since that's the order of the report, and it settles the ties between routes.
+pub fn after_restore(
+  mirror: Path,
+  models: Models,
+  listing: Listing,
+  returning: [Image],
+) -> Forecast {
+  var mended = Map<Text, List<Text>>()
+  for link in listing.irregular {
+    if returning.any(image => image.file == link) { continue }  // That refuses the restore.
+    file = destination(mirror, link) catch _ { fail Problem.unfollowed_link(link) }
+    mended.get_or_insert(file else continue, []).push(link)
+  }
+
+  var images = List<Image>(), sources = Map<Text, Text>(), irregular = Set.of(listing.irregular)
+  for image in returning {
+    links = mended.get(image.file) else []
+    for link in links { irregular.swap_remove(link) }
+    for file in [image.file] + links.filter(link => parse_name(link) is not none) {
+      images.push(Image { file, bytes: image.bytes, links })
+      sources[file] = image.file
+    }
+  }
+
+  var after: Models = Map()
+  for _, model in models { images += model.images.values() }
+  for image in images.sorted_by(each_image => each_image.file[..]) {
+    (model_name, version) = parse_name(image.file) else panic("an image is named as one")
+    add_image(edit after, model_name, version, image)
+  }
+
+  for name, model in models {
+    edit same_model = after.get_or_insert(name, Model {})
+    same_model.upgrades = model.upgrades
+    same_model.routers = model.routers
+  }
+
+  others = listing.others
+    .filter(file => not sources.has(file))
+    .sorted_by(file => (not irregular.has(file), file[..]))
+  Forecast { models: after, others, sources }
+}
+
+// The path below the mirror at which a link, or a chain of them, looks for its file.
+fn destination(mirror: Path, link: Str) -> Text? {
+  var file: Text = link
+  while file_details.metadata(below(mirror, file), follow: false)?.kind == :link {
+    target = system.decode_file_name(file_details.link_target(below(mirror, file)))
+    if target.split('/').last() is some("" | "." | "..") { return none }  // Only a folder will do.
+
+    plain = plain_path(target)
+    path = if target.starts_with("/") {
+      try (plain.strip_prefix("{io.real_path(mirror)}/")
+        else plain.strip_prefix("{plain_path(mirror.display())}/"))
+    } else if file.cut_last('/') is (folder, some(_)) {
+      "{folder}/{plain}"
+    } else {
+      plain
+    }
+
+    file = file_details.resolve_inside_text(mirror, path, :keep_link) catch e {
+      if e.reason is :missing | :not_folder { return none }
+      fail e
+    }
+  }
+
+  file
+}
+
+// The same path with no `.` in it, and no doubled or final slash.
+fn plain_path(path: Str) -> Text {
+  names = path.split('/').filter(name => name != "" and name != ".").join("/")
+  if path.starts_with("/") { "/{names}" } else { names }
+}
