@@ -78,7 +78,7 @@ test "an image and its checksum file can both be links" {
 // Version 1 is in the mirror, 2 comes back, and 3 could leave.
 fn failures_with_2_returning() -> List<Text> {
   all_plans: Map<Text, Plan> = Map.of_pairs([("m", plans.make(model("1 2 3", "1>2", "1>2")))])
-  listing = Listing { folders: Map.of_pairs([("m", ["m"])]), others: [], irregular: [] }
+  listing = Listing { folders: Map.of_pairs([("m", ["m"])]), irregular: [], regular: [] }
   failures_after_restore("mirror", "cold", listing, all_plans, Map.of_pairs([
     ("m/2.bin", "m/2.bin"),
   ]))

@@ -248,7 +248,7 @@ fn show_plans(options: Options, locked: read io.Folder? = none) -> Map<Text, Pla
   if not mistakes.is_empty() { fail Failure.mistakes(mistakes) }
   if locked is some(folder) { check_in_place(options, folder, has_printed: false) }
 
-  print(report.preview(all_plans, inputs.listing.others.filter(file => scope.has_file(file))))
+  print(report.preview(all_plans, inputs.listing.others().filter(file => scope.has_file(file))))
   all_plans
 }
 
@@ -376,7 +376,7 @@ fn show_restore(options: Options, cold: Path, locked: read io.Folder? = none) ->
   if not mistakes.is_empty() { fail Failure.mistakes(mistakes) }
   if locked is some(folder) { check_in_place(options, folder, has_printed: false) }
 
-  others = after.others.filter(file => not copier.is_draft(file))
+  others = after.listing.others().filter(file => not copier.is_draft(file))
   print(report.preview(all_plans, others, all_returns))
   print("Coming back: {report.total(returning)}. Nothing leaves in this run.\n")
   returning

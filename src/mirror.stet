@@ -31,10 +31,15 @@ pub fn Scope.has_file(self, file: Str) -> Bool {
 // A regular file, or a link to one. In a link's case, `stat` is that of the file that it leads to.
 data File { name: Text, stat: io.Stat, is_link: Bool }
 
-// `folders` has each model's folders, even the empty ones, as they're spelled.
-// `others` has the files that aren't images. It begins with `irregular`, which has the broken
-// links, pipes and the like.
-pub data Listing { folders: Map<Text, List<Text>>, others: List<Text>, irregular: List<Text> }
+// What the mirror has besides its images. Each list is sorted by path.
+pub data Listing {
+  folders: Map<Text, List<Text>>,  // each model's folders, even the empty ones, as they're spelled
+  irregular: List<Text>,           // broken links, pipes and the like
+  regular: List<Text>,             // other files, and the links to them or to images
+}
+
+// The files that aren't images, in the order of the report.
+pub fn Listing.others(self) -> List<Text> { @irregular + @regular }
 
 // The mirror's folders for the same model as this one, however they're spelled.
 pub fn Listing.spellings_of(self, folder: Str) -> List<Text> {
@@ -73,14 +78,14 @@ pub fn add_images(edit models: Models, mirror: Path) -> Listing {
     if file.is_link { links.get_or_insert(file.identity(), []).push(file.name) }
   }
 
-  var others = irregular
+  var regular = List<Text>()
   for file in files {
     // An empty file is a failed upload. As an image, it would be the cheapest stepping stone.
     (some(bytes), some((model_name, version))) = (
       ImageSize.of(file.stat.size),
       parse_name(file.name),
     ) else {
-      others.push(file.name)
+      regular.push(file.name)
       continue
     }
 
@@ -88,7 +93,7 @@ pub fn add_images(edit models: Models, mirror: Path) -> Listing {
     add_image(edit models, model_name, version, image)
   }
 
-  Listing { folders, others, irregular }
+  Listing { folders, irregular, regular }
 }
 
 pub fn add_image(edit models: Models, model_name: Str, version: Version, take image: Image) {

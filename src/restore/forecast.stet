@@ -9,10 +9,10 @@ import ../models { Image, Model, Models }
 
 // The mirror as a restore will leave it. `sources` gives each new image's file in cold storage.
 // That has the same path, unless the image is a link that's broken until the file is back.
-pub data Forecast { models: Models, others: List<Text>, sources: Map<Text, Text> }
+pub data Forecast { models: Models, listing: Listing, sources: Map<Text, Text> }
 
-// Returns what a run will read once these images are back. It's all in the same
-// order too, since that's the order of the report, and it settles the ties between routes.
+// Returns what a run will read once these images are back. It's all in the same order too, since
+// that's the order of the report, and it settles the ties between routes.
 pub fn after_restore(
   mirror: Path,
   models: Models,
@@ -26,10 +26,10 @@ pub fn after_restore(
     mended.get_or_insert(file else continue, []).push(link)
   }
 
-  var images = List<Image>(), sources = Map<Text, Text>(), irregular = Set.of(listing.irregular)
+  var images = List<Image>(), sources = Map<Text, Text>(), working = Set<Text>()
   for image in returning {
     links = mended.get(image.file) else []
-    for link in links { irregular.swap_remove(link) }
+    working.extend(links)
     for file in [image.file] + links.filter(link => parse_name(link) is not none) {
       images.push(Image { file, bytes: image.bytes, links })
       sources[file] = image.file
@@ -49,10 +49,16 @@ pub fn after_restore(
     same_model.routers = model.routers
   }
 
-  others = listing.others
-    .filter(file => not sources.has(file))
-    .sorted_by(file => (not irregular.has(file), file[..]))
-  Forecast { models: after, others, sources }
+  Forecast { models: after, listing: listing_after(listing, working, sources), sources }
+}
+
+// A link that has come to work is a regular file, unless it's one of the new images.
+fn listing_after(listing: Listing, working: Set<Text>, sources: Map<Text, Text>) -> Listing {
+  Listing {
+    ..listing,
+    irregular: listing.irregular.filter(file => not working.has(file) and not sources.has(file)),
+    regular: (listing.regular + working.keys()).filter(file => not sources.has(file)).sorted(),
+  }
 }
 
 // The path below the mirror at which a link, or a chain of them, looks for its file.
