@@ -6,104 +6,73 @@ import io
 import sha256
 import ./layout { below }
 import ./mirror { Listing }
-import ./models { Image }
 import ./plans { Plan }
+import ./restore/forecast { Source, Sources }
 
 table Problem | message: Str {
   no_sum      | "its checksum file doesn't begin with a SHA-256 sum"
   mismatch    | "it doesn't match its checksum"
 }
 
-// Returns a line for each image that would stay, but fails its check.
-pub fn failures(mirror: Path, all_plans: Map<Text, Plan>) -> List<Text> {
+// The images that a restore will add to the mirror. They aren't back yet, so they're read in
+// `cold`.
+pub data Incoming { cold: Path, listing: Listing, sources: Sources }
+
+// Returns a line for each image that would stay, but fails its check. With `incoming`, the plans
+// are for the mirror as that restore would leave it.
+pub fn failures(
+  mirror: Path,
+  all_plans: Map<Text, Plan>,
+  incoming: Incoming? = none,
+) -> List<Text> {
   claim if result.is_empty() {
-    every _, plan in all_plans { has_passed(mirror, plan) }
+    every _, plan in all_plans { has_passed(mirror, plan, incoming) }
   }
 
   claim if check never failed { result.is_empty() }
 
   // An image that would leave isn't checked.
-  claim before check(_, file, _) {
+  claim before check(_, file, contents) {
     any _, plan in all_plans {
-      any _, kept in plan.kept { kept.file == file }
+      any _, kept in plan.kept {
+        contents == contents_of(mirror, kept.file, incoming)
+          and if incoming is none { file == kept.file }
+      }
     }
   }
 
   var lines = List<Text>()
   for _, plan in all_plans {
     for _, image in plan.kept {
-      if fault(mirror, image.file, below(mirror, image.file)) is some(reason) {
-        lines.push("{image.file}: {reason}")
-      }
+      if failure(mirror, image.file, incoming) is some(line) { lines.push(line) }
     }
   }
 
   lines
 }
 
-// The same, for the plans of the mirror as a restore would leave it. `sources` gives the file in
-// cold storage of each image that isn't back yet. Such an image may have a checksum file beside it
-// there, and one in each of its model's folders in the mirror.
-pub fn failures_after_restore(
-  mirror: Path,
-  cold: Path,
-  listing: Listing,
-  all_plans: Map<Text, Plan>,
-  sources: Map<Text, Text>,
-) -> List<Text> {
-  claim if result.is_empty() {
-    every _, plan in all_plans {
-      has_passed_after_restore(mirror, cold, listing, plan, sources)
-    }
-  }
+fn failure(mirror: Path, file: Text, incoming: Incoming?) -> Text? {
+  claim if result is none { has_passed_all_its_checks(mirror, file, incoming) }
 
-  claim if check never failed { result.is_empty() }
-  claim before check(_, _, contents) {
-    any _, plan in all_plans {
-      any _, kept in plan.kept { contents == contents_of(mirror, cold, kept, sources) }
-    }
-  }
-
-  var lines = List<Text>()
-  for _, plan in all_plans {
-    for _, image in plan.kept {
-      if fault_after_restore(mirror, cold, listing, image, sources) is some(reason) {
-        place = if sources.has(image.file) { " in cold storage" } else { "" }
-        lines.push("{image.file}{place}: {reason}")
-      }
-    }
-  }
-
-  lines
-}
-
-spec fn contents_of(mirror: Path, cold: Path, image: Image, sources: Map<Text, Text>) -> Path {
-  if sources.get(image.file) is some(source) {
-    below(cold, source)
+  if incoming is some(restore) and restore.sources.get(file) is some(source) {
+    "{file} in cold storage: {try restore.fault_of(mirror, file, source)}"
   } else {
-    below(mirror, image.file)
+    "{file}: {try fault(mirror, file, below(mirror, file))}"
   }
 }
 
-fn fault_after_restore(
-  mirror: Path,
-  cold: Path,
-  listing: Listing,
-  image: Image,
-  sources: Map<Text, Text>,
-) -> Text? {
-  claim if result is none { has_passed_everywhere(mirror, cold, listing, image, sources) }
+// A returning image may have a checksum file beside it in cold storage, and one in each of its
+// model's folders in the mirror. A link only has the one beside it.
+fn Incoming.fault_of(self, mirror: Path, file: Text, source: Source) -> Text? {
+  if source is :mended_link(target) { return fault(mirror, file, below(@cold, target)) }
 
-  source = sources.get(image.file) else return fault(mirror, image.file, below(mirror, image.file))
-  contents = below(cold, source)
-  if fault(mirror, image.file, contents) is some(reason) { return reason }
-  if source != image.file { return none }  // It's a link that the restore mends.
-
-  for file in listing.namesakes(image.file) {
-    if fault(mirror, file, contents) is some(reason) { return "{reason} ({file}.sha256)" }
+  contents = below(@cold, file)
+  if fault(mirror, file, contents) is some(reason) { return reason }
+  for namesake in @listing.namesakes(file) {
+    if fault(mirror, namesake, contents) is some(reason) { return "{reason} ({namesake}.sha256)" }
   }
 
-  fault(cold, image.file, contents)
+  fault(@cold, file, contents)
 }
 
 fn fault(folder: Path, file: Str, contents: Path) -> Text? {
@@ -117,39 +86,28 @@ fn fault(folder: Path, file: Str, contents: Path) -> Text? {
   none
 }
 
-pub spec fn has_passed(mirror: Path, plan: Plan) -> Bool {
-  every _, image in plan.kept {
-    check(mirror, image.file, below(mirror, image.file)) returned _
-  }
+pub spec fn has_passed(mirror: Path, plan: Plan, incoming: Incoming?) -> Bool {
+  every _, image in plan.kept { has_passed_all_its_checks(mirror, image.file, incoming) }
 }
 
-pub spec fn has_passed_after_restore(
-  mirror: Path,
-  cold: Path,
-  listing: Listing,
-  plan: Plan,
-  sources: Map<Text, Text>,
-) -> Bool {
-  every _, image in plan.kept { has_passed_everywhere(mirror, cold, listing, image, sources) }
+spec fn has_passed_all_its_checks(mirror: Path, file: Text, incoming: Incoming?) -> Bool {
+  contents = contents_of(mirror, file, incoming)
+  check(mirror, file, contents) returned _
+    and if incoming is some(restore) and restore.sources.get(file) is some(:copied) {
+      check(restore.cold, file, contents) returned _
+        and every namesake in restore.listing.namesakes(file) {
+          check(mirror, namesake, contents) returned _
+        }
+    }
 }
 
-spec fn has_passed_everywhere(
-  mirror: Path,
-  cold: Path,
-  listing: Listing,
-  image: Image,
-  sources: Map<Text, Text>,
-) -> Bool {
-  if sources.get(image.file) is some(source) {
-    check(mirror, image.file, below(cold, source)) returned _
-      and if source == image.file {
-        check(cold, image.file, below(cold, source)) returned _
-          and every file in listing.namesakes(image.file) {
-            check(mirror, file, below(cold, source)) returned _
-          }
-      }
-  } else {
-    check(mirror, image.file, below(mirror, image.file)) returned _
+// Where the bytes are now of the image that will be at `file`.
+spec fn contents_of(mirror: Path, file: Text, incoming: Incoming?) -> Path {
+  restore = incoming else return below(mirror, file)
+  match restore.sources.get(file) {
+    none => below(mirror, file)
+    some(:copied) => below(restore.cold, file)
+    some(:mended_link(target)) => below(restore.cold, target)
   }
 }
 

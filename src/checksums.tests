@@ -79,9 +79,8 @@ test "an image and its checksum file can both be links" {
 fn failures_with_2_returning() -> List<Text> {
   all_plans: Map<Text, Plan> = Map.of_pairs([("m", plans.make(model("1 2 3", "1>2", "1>2")))])
   listing = Listing { folders: Map.of_pairs([("m", ["m"])]), irregular: [], regular: [] }
-  failures_after_restore("mirror", "cold", listing, all_plans, Map.of_pairs([
-    ("m/2.bin", "m/2.bin"),
-  ]))
+  sources: Sources = Map.of_pairs([("m/2.bin", Source.copied)])
+  failures("mirror", all_plans, Incoming { cold: "cold", listing, sources })
 }
 
 test "a returning image has to match each checksum file that either place has for it" {

@@ -174,12 +174,12 @@ spec fn keeps_everything(plan: Plan) -> Bool {
 }
 
 // Every model has a plan whose images have passed their checks, whether or not it's printed.
-spec fn Inputs.has_passed_everywhere(self, mirror_path: Path) -> Bool {
+spec fn Inputs.has_every_model_passed(self, mirror_path: Path) -> Bool {
   every name, model in @models {
     any make_plans(_) returned made {
       made.get(name) is some(plan)
         and identical(plan.model, model)
-        and checksums.has_passed(mirror_path, plan)
+        and checksums.has_passed(mirror_path, plan, incoming: none)
     }
   }
 }
@@ -205,7 +205,9 @@ fn show_plans(options: Options, locked: read io.Folder? = none) -> Map<Text, Pla
 
   // A preview may go on without a folder, but no run goes on with an image that fails its checksum.
   claim if succeeds {
-    every _, plan in result { checksums.has_passed(options.mirror.path(), plan) }
+    every _, plan in result {
+      checksums.has_passed(options.mirror.path(), plan, incoming: none)
+    }
   }
 
   // A move answers for the whole mirror, unless it's for one model that has nothing to move.
@@ -213,7 +215,9 @@ fn show_plans(options: Options, locked: read io.Folder? = none) -> Map<Text, Pla
       and options.move_to is not none
       and (options.model is none or any _, plan in result { not keeps_everything(plan) }) {
     (every read_inputs(_) returned inputs { inputs.has_every_folder() })
-      and any read_inputs(_) returned inputs { inputs.has_passed_everywhere(options.mirror.path()) }
+      and any read_inputs(_) returned inputs {
+        inputs.has_every_model_passed(options.mirror.path())
+      }
   }
 
   // The plans that it returns are the ones that it printed, in full.
@@ -242,7 +246,7 @@ fn show_plans(options: Options, locked: read io.Folder? = none) -> Map<Text, Pla
         or other_plans.get(name) is some(plan) and identical(plan.model, model)
     }
 
-    prove if mistakes.is_empty() { inputs.has_passed_everywhere(options.mirror.path()) }
+    prove if mistakes.is_empty() { inputs.has_every_model_passed(options.mirror.path()) }
   }
 
   if not mistakes.is_empty() { fail Failure.mistakes(mistakes) }
@@ -297,7 +301,7 @@ fn without_folders(listing: mirror.Listing, returning: [Image]) -> List<Text> {
   lines
 }
 
-spec fn keeps_new_images(plan: Plan, sources: Map<Text, Text>) -> Bool {
+spec fn keeps_new_images(plan: Plan, sources: forecast.Sources) -> Bool {
   every version, image in plan.model.images {
     plan.kept.has(version) or not sources.has(image.file)
   }
@@ -305,7 +309,7 @@ spec fn keeps_new_images(plan: Plan, sources: Map<Text, Text>) -> Bool {
 
 // Each returning image is needed, so pruning keeps it, unless a broken link that the restore mends
 // turns into an image that can take its place.
-fn needless(all_plans: Map<Text, Plan>, sources: Map<Text, Text>) -> List<Text> {
+fn needless(all_plans: Map<Text, Plan>, sources: forecast.Sources) -> List<Text> {
   claim if result.is_empty() {
     every _, plan in all_plans { keeps_new_images(plan, sources) }
   }
@@ -318,7 +322,7 @@ fn needless(all_plans: Map<Text, Plan>, sources: Map<Text, Text>) -> List<Text> 
 
     links = plan.model.images.values()
       .map(image => image.file)
-      .filter(file => sources.get(file) is some(source) and source != file)
+      .filter(file => sources.get(file) is some(:mended_link(_)))
     reason = "it would leave again, once a broken link in the mirror works ({links.join(", ")})"
     lines += plan.leaving()
       .filter(image => sources.has(image.file))
@@ -341,13 +345,11 @@ fn show_restore(options: Options, cold: Path, locked: read io.Folder? = none) ->
         and any forecast.after_restore(_, _, listing, _) returned after {
           (any read_inputs(_) returned inputs { identical(inputs.listing, listing) })
             and every _, plan in shown {
-              checksums.has_passed_after_restore(
-                options.mirror.path(),
+              checksums.has_passed(options.mirror.path(), plan, checksums.Incoming {
                 cold,
                 listing,
-                plan,
-                after.sources,
-              ) and keeps_new_images(plan, after.sources)
+                sources: after.sources,
+              }) and keeps_new_images(plan, after.sources)
             }
         }
     }
@@ -368,8 +370,9 @@ fn show_restore(options: Options, cold: Path, locked: read io.Folder? = none) ->
   }
 
   all_plans = make_plans(after.models)
+  incoming = checksums.Incoming { cold, listing: inputs.listing, sources: after.sources }
   mistakes = in_cold.duplicates
-    + checksums.failures_after_restore(mirror_path, cold, inputs.listing, all_plans, after.sources)
+    + checksums.failures(mirror_path, all_plans, incoming)
     + taken_paths(mirror_path, returning)
     + needless(all_plans, after.sources)
     + without_folders(inputs.listing, returning)
@@ -416,7 +419,7 @@ fn prune(options: Options, cold: Path) {
     if options.model is none or not keeps_everything(plan) {
       (every read_inputs(_) returned inputs { inputs.has_every_folder() })
         and any read_inputs(_) returned inputs {
-          inputs.has_passed_everywhere(options.mirror.path())
+          inputs.has_every_model_passed(options.mirror.path())
         }
     }
   }
@@ -431,7 +434,9 @@ fn prune(options: Options, cold: Path) {
   // Nothing moves until every image that's printed as staying has passed its check.
   claim before Mover.carry_out(_, _, _) {
     any show_plans(_, _) returned shown {
-      every _, plan in shown { checksums.has_passed(options.mirror.path(), plan) }
+      every _, plan in shown {
+        checksums.has_passed(options.mirror.path(), plan, incoming: none)
+      }
     }
   }
 

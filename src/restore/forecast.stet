@@ -7,9 +7,16 @@ import ../layout { below, parse_name }
 import ../mirror { Listing, Problem, add_image }
 import ../models { Image, Model, Models }
 
-// The mirror as a restore will leave it. `sources` gives each new image's file in cold storage.
-// That has the same path, unless the image is a link that's broken until the file is back.
-pub data Forecast { models: Models, listing: Listing, sources: Map<Text, Text> }
+// How the mirror gains an image in a restore.
+pub type Source =
+  | copied             // It's copied from the same path in cold storage.
+  | mended_link(Text)  // It's a link that's broken until the image at this path is back.
+
+// The source of each image that the mirror gains, by its path.
+pub type Sources = Map<Text, Source>
+
+// The mirror as a restore will leave it.
+pub data Forecast { models: Models, listing: Listing, sources: Sources }
 
 // Returns what a run will read once these images are back. It's all in the same order too, since
 // that's the order of the report, and it settles the ties between routes.
@@ -26,13 +33,15 @@ pub fn after_restore(
     mended.get_or_insert(file else continue, []).push(link)
   }
 
-  var images = List<Image>(), sources = Map<Text, Text>(), working = Set<Text>()
+  var images = List<Image>(), sources: Sources = Map(), working = Set<Text>()
   for image in returning {
     links = mended.get(image.file) else []
     working.extend(links)
-    for file in [image.file] + links.filter(link => parse_name(link) is not none) {
-      images.push(Image { file, bytes: image.bytes, links })
-      sources[file] = image.file
+    images.push(Image { ..image, links })
+    sources[image.file] = :copied
+    for link in links.filter(file => parse_name(file) is not none) {
+      images.push(Image { file: link, bytes: image.bytes, links })
+      sources[link] = :mended_link(image.file)
     }
   }
 
@@ -53,7 +62,7 @@ pub fn after_restore(
 }
 
 // A link that has come to work is a regular file, unless it's one of the new images.
-fn listing_after(listing: Listing, working: Set<Text>, sources: Map<Text, Text>) -> Listing {
+fn listing_after(listing: Listing, working: Set<Text>, sources: Sources) -> Listing {
   Listing {
     ..listing,
     irregular: listing.irregular.filter(file => not working.has(file) and not sources.has(file)),
