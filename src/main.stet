@@ -2,13 +2,12 @@
 // stepstone MIRROR INVENTORY UPGRADES --model NAME [--move-to COLD]
 import cli
 import io
-import printf
-import system
 import ./checksums
 import ./layout { below, folder_of }
 import ./mover { Mover }
 import ./mirror { Scope }
 import ./models { Image, Models, canonical }
+import ./output { Failure, print, print_problem }
 import ./permissions
 import ./plans { Plan }
 import ./report
@@ -77,15 +76,6 @@ fn Options.scope(self) -> Scope {
   if @model is some(name) { :model(canonical(name)) } else { :whole_mirror }
 }
 
-// The ways that a run can fail. Each one holds the message for the user.
-type Failure =
-  | not_moved(Text)
-  | not_restored(Text)
-  | cut_short(Text)
-  | bad_input(Text)
-  | mistakes(List<Text>)
-  | lost_output(Text)
-
 // A run reads the mirror by its path, but changes the folder that it locked. So those have to be
 // the same from the time that it has the lock until it ends.
 fn check_in_place(options: Options, locked: io.Folder, has_printed: Bool) {
@@ -96,7 +86,7 @@ fn check_in_place(options: Options, locked: io.Folder, has_printed: Bool) {
     e.unquoted()
   }
 
-  fail if has_printed { Failure.cut_short(problem) } else { Failure.bad_input(problem) }
+  fail if has_printed { Failure.unfinished(problem) } else { Failure.bad_input(problem) }
 }
 
 fn read_table(file: cli.File, add: fn(Str) fails tables.Problem) {
@@ -385,12 +375,6 @@ fn show_restore(options: Options, cold: Path, locked: read io.Folder? = none) ->
   returning
 }
 
-fn print(text: Str) {
-  io.write_stdout(text) catch e {
-    fail Failure.lost_output("the output is incomplete: {e.text()}")
-  }
-}
-
 fn preview(options: Options) {
   // This waits for a run that's moving images, so as not to show a mirror that's half pruned.
   _lock = io.Folder.open_to_read(options.mirror.path()).lock(shared: true) catch e {
@@ -467,7 +451,7 @@ fn prune(options: Options, cold: Path) {
   }
 
   check_in_place(options, mover.mirror, has_printed: false)
-  mover.sync_earlier_moves(options.scope()) catch e { fail Failure.not_moved(e.unquoted()) }
+  mover.sync_earlier_moves(options.scope()) catch e { fail Failure.unfinished(e.unquoted()) }
 
   var outcome = transfers.Outcome {}
   all_plans = show_plans(options, mover.mirror)
@@ -480,12 +464,12 @@ fn prune(options: Options, cold: Path) {
     mover.carry_out(plan, edit outcome)
   }
 
-  for failed in outcome.failed { _ = report_error(1, "{failed.image.file}: {failed.reason}") }
+  for failed in outcome.failed { print_problem("{failed.image.file}: {failed.reason}") }
 
   print("Moved to cold storage: {report.total(outcome.done)}.\n")
   check_in_place(options, mover.mirror, has_printed: true)
   if not outcome.failed.is_empty() {
-    fail Failure.not_moved(
+    fail Failure.unfinished(
       "couldn't move {report.total(outcome.failed.map(failed => failed.image))}"
     )
   }
@@ -527,21 +511,21 @@ fn restore(options: Options, cold: Path) {
 
   // This comes first, since the copies may need the room that old drafts take up.
   unfinished = copier.finish_earlier_runs()
-  for line in unfinished { _ = report_error(1, line) }
+  for line in unfinished { print_problem(line) }
 
   outcome = copier.bring_back(returning)
-  for failed in outcome.failed { _ = report_error(1, "{failed.image.file}: {failed.reason}") }
+  for failed in outcome.failed { print_problem("{failed.image.file}: {failed.reason}") }
 
   print("Restored from cold storage: {report.total(outcome.done)}.\n")
   check_in_place(options, copier.mirror, has_printed: true)
   if not outcome.failed.is_empty() {
-    fail Failure.not_restored(
+    fail Failure.unfinished(
       "couldn't restore {report.total(outcome.failed.map(failed => failed.image))}"
     )
   }
 
   if not unfinished.is_empty() {
-    fail Failure.not_restored("couldn't finish what an earlier restore may have left")
+    fail Failure.unfinished("couldn't finish what an earlier restore may have left")
   }
 }
 
@@ -569,30 +553,8 @@ fn run(options: Options) {
   }
 }
 
-// Prints the message on standard error, with any control characters escaped, and returns the code.
-fn report_error(exit_code: u8, message: Str) -> u8 {
-  io.report(exit_code, "stepstone: {system.unquoted_line(message)}")
-}
-
-// These have to name everything that's at fault, and `report_error` stops at 1,000 bytes.
-fn report_mistakes(lines: [Text]) -> u8 {
-  for line in lines {
-    io.print_error("stepstone: {printf.replace_control_chars(line)}")
-  }
-
-  2
-}
-
 fn main() -> u8 {
   options = read_options() catch e { return cli.report(e) }
-  run(options) catch failure {
-    return match failure {
-      :not_moved(message) | :not_restored(message) | :cut_short(message) => report_error(1, message)
-      :bad_input(message) => report_error(2, message)
-      :mistakes(lines) => report_mistakes(lines)
-      :lost_output(message) => report_error(3, message)
-    }
-  }
-
+  run(options) catch failure { return failure.report() }
   0
 }
