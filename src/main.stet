@@ -5,7 +5,8 @@ import io
 import ./checksums
 import ./layout { below, folder_of }
 import ./mover { Mover }
-import ./mirror { Scope }
+import ./inputs { Inputs, Paths, read_cold_storage, read_inputs }
+import ./mirror
 import ./models { Image, Models, canonical }
 import ./output { Failure, print, print_problem }
 import ./permissions
@@ -15,7 +16,7 @@ import ./restore/copier { Copier }
 import ./restore/chooser { Return, choose }
 import ./restore/finder
 import ./restore/forecast
-import ./tables
+import ./scopes { Scope }
 import ./transfers
 
 // Carrying out a plan and restoring are the only ways in which this program changes a file.
@@ -72,8 +73,12 @@ fn read_options() -> Options {
   options
 }
 
+fn Options.paths(self) -> Paths {
+  Paths { mirror: @mirror.path(), inventory: @inventory.path(), upgrades: @upgrades.path() }
+}
+
 fn Options.scope(self) -> Scope {
-  if @model is some(name) { :model(canonical(name)) } else { :whole_mirror }
+  if @model is some(name) { :model(name, canonical(name)) } else { :whole_mirror }
 }
 
 // A run reads the mirror by its path, but changes the folder that it locked. So those have to be
@@ -89,45 +94,15 @@ fn check_in_place(options: Options, locked: io.Folder, has_printed: Bool) {
   fail if has_printed { Failure.unfinished(problem) } else { Failure.bad_input(problem) }
 }
 
-fn read_table(file: cli.File, add: fn(Str) fails tables.Problem) {
-  add(io.read_text(file.path())) catch e {
-    fail Failure.bad_input(match e {
-      tables.Problem(problem) => "{file.path()}: {problem.message()}"
-      io.Error(cause) => cause.unquoted()
-    })
+spec fn has_every_folder(inputs: Inputs) -> Bool {
+  every name, model in inputs.models {
+    model.routers.is_empty() or inputs.listing.folders.has(name)
   }
-}
-
-data Inputs { models: Models, listing: mirror.Listing }
-
-fn read_inputs(options: Options) -> Inputs {
-  // An input that can't be read is never taken for an empty one, which would let images go.
-  claim if succeeds {
-    mirror.add_images returned _
-      and tables.add_inventory returned _
-      and tables.add_upgrades returned _
-  }
-
-  var found: Models = Map()
-  listing = mirror.add_images(edit found, options.mirror.path()) catch e {
-    fail Failure.bad_input(match e {
-      mirror.Problem(problem) => problem.message()
-      io.Error(cause) => cause.unquoted()
-    })
-  }
-
-  read_table(options.inventory, text => tables.add_inventory(edit found, text))
-  read_table(options.upgrades, text => tables.add_upgrades(edit found, text))
-  Inputs { models: found, listing }
-}
-
-spec fn Inputs.has_every_folder(self) -> Bool {
-  every name, model in @models { model.routers.is_empty() or @listing.folders.has(name) }
 }
 
 // A model with no folder is probably misspelled, so that its routers protect none of their images.
 fn missing_folders(inputs: Inputs) -> List<Text> {
-  claim result.is_empty() == inputs.has_every_folder()
+  claim result.is_empty() == has_every_folder(inputs)
 
   var lines = List<Text>()
   for name, model in inputs.models {
@@ -155,17 +130,13 @@ fn make_plans(chosen: Models) -> Map<Text, Plan> {
   all_plans
 }
 
-spec fn Options.covers(self, name: Text) -> Bool {
-  if @model is some(given) { name == canonical(given) }
-}
-
 spec fn keeps_everything(plan: Plan) -> Bool {
   every version, _ in plan.model.images { plan.kept.has(version) }
 }
 
 // Every model has a plan whose images have passed their checks, whether or not it's printed.
-spec fn Inputs.has_every_model_passed(self, mirror_path: Path) -> Bool {
-  every name, model in @models {
+spec fn has_every_model_passed(mirror_path: Path, inputs: Inputs) -> Bool {
+  every name, model in inputs.models {
     any make_plans(_) returned made {
       made.get(name) is some(plan)
         and identical(plan.model, model)
@@ -175,7 +146,7 @@ spec fn Inputs.has_every_model_passed(self, mirror_path: Path) -> Bool {
 }
 
 // Plans the models in the run's scope, and prints the plans unless a mistake makes them unsafe.
-fn show_plans(options: Options, locked: read io.Folder? = none) -> Map<Text, Plan> {
+fn show_plans(options: Options, scope: Scope, locked: read io.Folder? = none) -> Map<Text, Plan> {
   claim never uses files except [files.read]
   claim before plans.make(_, _) { read_inputs returned _ }
 
@@ -189,7 +160,7 @@ fn show_plans(options: Options, locked: read io.Folder? = none) -> Map<Text, Pla
   // With --model, there's a plan for that model alone. Without it, there's one for each.
   claim if succeeds {
     every read_inputs(_) returned inputs {
-      every name, _ in inputs.models { result.has(name) == options.covers(name) }
+      every name, _ in inputs.models { result.has(name) == scope.covers(name) }
     }
   }
 
@@ -203,10 +174,10 @@ fn show_plans(options: Options, locked: read io.Folder? = none) -> Map<Text, Pla
   // A move answers for the whole mirror, unless it's for one model that has nothing to move.
   claim if succeeds
       and options.move_to is not none
-      and (options.model is none or any _, plan in result { not keeps_everything(plan) }) {
-    (every read_inputs(_) returned inputs { inputs.has_every_folder() })
+      and (scope is :whole_mirror or any _, plan in result { not keeps_everything(plan) }) {
+    (every read_inputs(_) returned inputs { has_every_folder(inputs) })
       and any read_inputs(_) returned inputs {
-        inputs.has_every_model_passed(options.mirror.path())
+        has_every_model_passed(options.mirror.path(), inputs)
       }
   }
 
@@ -217,12 +188,11 @@ fn show_plans(options: Options, locked: read io.Folder? = none) -> Map<Text, Pla
     }
   }
 
-  inputs = read_inputs(options)
-  if options.model is some(name) and not inputs.listing.folders.has(canonical(name)) {
-    fail Failure.bad_input("the mirror has no folder for the model \"{name}\"")
+  inputs = read_inputs(options.paths())
+  if scope is :model(typed, name) and not inputs.listing.folders.has(name) {
+    fail Failure.bad_input("the mirror has no folder for the model \"{typed}\"")
   }
 
-  scope = options.scope()
   all_plans = make_plans(inputs.models.filter((name, _) => scope.has_model(name)))
   var mistakes = checksums.failures(options.mirror.path(), all_plans)
 
@@ -236,7 +206,7 @@ fn show_plans(options: Options, locked: read io.Folder? = none) -> Map<Text, Pla
         or other_plans.get(name) is some(plan) and identical(plan.model, model)
     }
 
-    prove if mistakes.is_empty() { inputs.has_every_model_passed(options.mirror.path()) }
+    prove if mistakes.is_empty() { has_every_model_passed(options.mirror.path(), inputs) }
   }
 
   if not mistakes.is_empty() { fail Failure.mistakes(mistakes) }
@@ -244,18 +214,6 @@ fn show_plans(options: Options, locked: read io.Folder? = none) -> Map<Text, Pla
 
   print(report.preview(all_plans, inputs.listing.others().filter(file => scope.has_file(file))))
   all_plans
-}
-
-fn read_cold_storage(options: Options, cold: Path, known: Models) -> finder.Found {
-  {
-    transfers.check_separate(options.mirror.path(), cold)
-    finder.find_images(known, cold)
-  } catch e {
-    fail Failure.bad_input(match e {
-      transfers.Problem(problem) => problem.message()
-      io.Error(cause) => cause.unquoted()
-    })
-  }
 }
 
 // A restore replaces nothing, not even an empty file.
@@ -345,8 +303,8 @@ fn show_restore(options: Options, cold: Path, locked: read io.Folder? = none) ->
     }
   }
 
-  inputs = read_inputs(options)
-  in_cold = read_cold_storage(options, cold, inputs.models)
+  inputs = read_inputs(options.paths())
+  in_cold = read_cold_storage(options.mirror.path(), cold, inputs.models)
   var all_returns = Map<Text, Return>(), returning = List<Image>()
   for name, model in inputs.models {
     chosen = choose(model, in_cold.images.get(name) else continue)
@@ -384,26 +342,26 @@ fn preview(options: Options) {
   if options.look_in is some(cold) {
     _ = show_restore(options, cold.path())
   } else {
-    _ = show_plans(options)
+    _ = show_plans(options, options.scope())
   }
 }
 
-fn prune(options: Options, cold: Path) {
+fn prune(options: Options, scope: Scope, cold: Path) {
   proved require options.move_to is not none
 
   // The mover locks the mirror, so it has to be opened before the plans are made.
-  claim before show_plans(_, _) { Mover.open returned _ and show_plans never called }
+  claim before show_plans(_, _, _) { Mover.open returned _ and show_plans never called }
 
   // A run never builds on an earlier move that a power cut could still undo.
-  claim before show_plans(_, _) { Mover.sync_earlier_moves returned _ }
+  claim before show_plans(_, _, _) { Mover.sync_earlier_moves returned _ }
 
   // Nothing moves while a router in service has no folder for its model, or until every image
   // that's needed, of any model, has passed its check. That holds with --model too.
   claim before Mover.carry_out(_, plan, _) {
-    if options.model is none or not keeps_everything(plan) {
-      (every read_inputs(_) returned inputs { inputs.has_every_folder() })
+    if scope is :whole_mirror or not keeps_everything(plan) {
+      (every read_inputs(_) returned inputs { has_every_folder(inputs) })
         and any read_inputs(_) returned inputs {
-          inputs.has_every_model_passed(options.mirror.path())
+          has_every_model_passed(options.mirror.path(), inputs)
         }
     }
   }
@@ -411,13 +369,13 @@ fn prune(options: Options, cold: Path) {
   // With --model, only that model's images leave.
   claim before Mover.carry_out(_, plan, _) {
     any read_inputs(_) returned inputs {
-      any name, model in inputs.models { options.covers(name) and plan.model == model }
+      any name, model in inputs.models { scope.covers(name) and plan.model == model }
     }
   }
 
   // Nothing moves until every image that's printed as staying has passed its check.
   claim before Mover.carry_out(_, _, _) {
-    any show_plans(_, _) returned shown {
+    any show_plans(_, _, _) returned shown {
       every _, plan in shown {
         checksums.has_passed(options.mirror.path(), plan, incoming: none)
       }
@@ -426,14 +384,14 @@ fn prune(options: Options, cold: Path) {
 
   // Only a plan that was printed is carried out.
   claim before Mover.carry_out(_, plan, _) {
-    any show_plans(_, _) returned shown {
+    any show_plans(_, _, _) returned shown {
       any _, each_plan in shown { identical(each_plan, plan) }
     }
   }
 
   // Every plan that was printed is carried out, even after a move has failed, unless the mirror
   // turns out to have been replaced.
-  claim after show_plans(_, _) returned shown {
+  claim after show_plans(_, _, _) returned shown {
     check_in_place failed _ or every _, plan in shown {
       any Mover.carry_out(_, done, _) returned _ { identical(done, plan) }
     }
@@ -451,10 +409,10 @@ fn prune(options: Options, cold: Path) {
   }
 
   check_in_place(options, mover.mirror, has_printed: false)
-  mover.sync_earlier_moves(options.scope()) catch e { fail Failure.unfinished(e.unquoted()) }
+  mover.sync_earlier_moves(scope) catch e { fail Failure.unfinished(e.unquoted()) }
 
   var outcome = transfers.Outcome {}
-  all_plans = show_plans(options, mover.mirror)
+  all_plans = show_plans(options, scope, mover.mirror)
   check_in_place(options, mover.mirror, has_printed: true)
   for _, plan in all_plans {
     invariant every name, earlier in all_plans {
@@ -529,7 +487,16 @@ fn restore(options: Options, cold: Path) {
   }
 }
 
+spec fn Options.asks_for(self, scope: Scope) -> Bool {
+  match scope {
+    :whole_mirror => @model is none
+    :model(_, name) => @model is some(typed) and name == canonical(typed)
+  }
+}
+
 fn run(options: Options) {
+  claim before show_plans(_, scope, _) { options.asks_for(scope) }
+
   // A preview changes nothing.
   claim if options.move_to is none { prune never called }
   claim if options.restore_from is none { restore never called }
@@ -545,7 +512,7 @@ fn run(options: Options) {
   }
 
   if options.move_to is some(cold) {
-    prune(options, cold.path())
+    prune(options, options.scope(), cold.path())
   } else if options.restore_from is some(cold) {
     restore(options, cold.path())
   } else {

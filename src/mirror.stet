@@ -13,21 +13,6 @@ pub fn Problem.message(self) -> Text {
   }
 }
 
-// The part of the mirror that a run prunes. A model is given by its canonical name.
-pub type Scope = whole_mirror | model(Text)
-
-pub fn Scope.has_model(self, name: Str) -> Bool {
-  match self {
-    :whole_mirror => true
-    :model(chosen) => name == chosen
-  }
-}
-
-// A model's files are the ones in its folder, at any depth.
-pub fn Scope.has_file(self, file: Str) -> Bool {
-  self is :whole_mirror or (file.cut('/') is (folder, some(_)) and @has_model(canonical(folder)))
-}
-
 // A regular file, or a link to one. In a link's case, `stat` is that of the file that it leads to.
 data File { name: Text, stat: io.Stat, is_link: Bool }
 

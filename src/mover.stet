@@ -4,10 +4,10 @@ import file_details { set_metadata }
 import io
 import system { OpenFile }
 import ./layout { folder_of, repair_folder }
-import ./mirror { Scope }
 import ./models { Image, canonical }
 import ./permissions { unless_refused }
 import ./plans { Plan }
+import ./scopes { Scope }
 import ./transfers { Outcome, Problem, check_separate, was_opened }
 
 const chunk_bytes = 1 << 20
