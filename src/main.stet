@@ -3,10 +3,9 @@
 import cli
 import io
 import ./checksums
-import ./layout { below, folder_of }
 import ./mover { Mover }
 import ./inputs { Inputs, Paths, read_cold_storage, read_inputs }
-import ./mirror
+import ./mistakes { has_every_folder, keeps_new_images }
 import ./models { Image, Models, canonical }
 import ./output { Failure, print, print_problem }
 import ./permissions
@@ -18,6 +17,7 @@ import ./restore/finder
 import ./restore/forecast
 import ./scopes { Scope }
 import ./transfers
+import ./mirror
 
 // Carrying out a plan and restoring are the only ways in which this program changes a file.
 claim never uses files except [
@@ -94,42 +94,6 @@ fn check_in_place(options: Options, locked: io.Folder, has_printed: Bool) {
   fail if has_printed { Failure.unfinished(problem) } else { Failure.bad_input(problem) }
 }
 
-spec fn has_every_folder(inputs: Inputs) -> Bool {
-  every name, model in inputs.models {
-    model.routers.is_empty() or inputs.listing.folders.has(name)
-  }
-}
-
-// A model with no folder is probably misspelled, so that its routers protect none of their images.
-fn missing_folders(inputs: Inputs) -> List<Text> {
-  claim result.is_empty() == has_every_folder(inputs)
-
-  var lines = List<Text>()
-  for name, model in inputs.models {
-    if not model.routers.is_empty() and not inputs.listing.folders.has(name) {
-      names = model.routers.map(router => router.name).join(", ")
-      lines.push("{name}: the mirror has no folder for this model, for {names}")
-    }
-  }
-
-  if not lines.is_empty() {
-    lines.push("correct each model's name, or make an empty folder if the mirror doesn't serve it")
-  }
-
-  lines
-}
-
-fn make_plans(chosen: Models) -> Map<Text, Plan> {
-  claim every name, _ in result { chosen.has(name) }
-  claim every name, model in chosen {
-    result.get(name) is some(plan) and identical(plan.model, model)
-  }
-
-  var all_plans = Map<Text, Plan>()
-  for name, model in chosen { all_plans[name] = plans.make(model) }
-  all_plans
-}
-
 spec fn keeps_everything(plan: Plan) -> Bool {
   every version, _ in plan.model.images { plan.kept.has(version) }
 }
@@ -137,7 +101,7 @@ spec fn keeps_everything(plan: Plan) -> Bool {
 // Every model has a plan whose images have passed their checks, whether or not it's printed.
 spec fn has_every_model_passed(mirror_path: Path, inputs: Inputs) -> Bool {
   every name, model in inputs.models {
-    any make_plans(_) returned made {
+    any plans.make_all(_) returned made {
       made.get(name) is some(plan)
         and identical(plan.model, model)
         and checksums.has_passed(mirror_path, plan, incoming: none)
@@ -193,91 +157,28 @@ fn show_plans(options: Options, scope: Scope, locked: read io.Folder? = none) ->
     fail Failure.bad_input("the mirror has no folder for the model \"{typed}\"")
   }
 
-  all_plans = make_plans(inputs.models.filter((name, _) => scope.has_model(name)))
-  var mistakes = checksums.failures(options.mirror.path(), all_plans)
+  all_plans = plans.make_all(inputs.models.filter((name, _) => scope.has_model(name)))
+  var found = checksums.failures(options.mirror.path(), all_plans)
 
   // A mistake in any model stops an image from leaving, even if the run is only for another one.
   if options.move_to is not none
       and (scope is :whole_mirror or all_plans.any((_, plan) => not plan.leaving().is_empty())) {
-    other_plans = make_plans(inputs.models.filter((name, _) => not scope.has_model(name)))
-    mistakes += checksums.failures(options.mirror.path(), other_plans) + missing_folders(inputs)
+    other_plans = plans.make_all(inputs.models.filter((name, _) => not scope.has_model(name)))
+    found += checksums.failures(options.mirror.path(), other_plans)
+      + mistakes.models_without_folders(inputs)
     prove every name, model in inputs.models {
       all_plans.get(name) is some(plan) and identical(plan.model, model)
         or other_plans.get(name) is some(plan) and identical(plan.model, model)
     }
 
-    prove if mistakes.is_empty() { has_every_model_passed(options.mirror.path(), inputs) }
+    prove if found.is_empty() { has_every_model_passed(options.mirror.path(), inputs) }
   }
 
-  if not mistakes.is_empty() { fail Failure.mistakes(mistakes) }
+  mistakes.refuse_if_any(found)
   if locked is some(folder) { check_in_place(options, folder, has_printed: false) }
 
   print(report.preview(all_plans, inputs.listing.others().filter(file => scope.has_file(file))))
   all_plans
-}
-
-// A restore replaces nothing, not even an empty file.
-fn taken_paths(mirror_path: Path, returning: [Image]) -> List<Text> {
-  var lines = List<Text>()
-  for image in returning {
-    is_taken = io.exists(below(mirror_path, image.file)) catch e {
-      fail Failure.bad_input(e.unquoted())
-    }
-
-    if is_taken {
-      lines.push("{image.file}: something else in the mirror has that name")
-    }
-  }
-
-  lines
-}
-
-// The folder may have been renamed, and a new one would hide that from --move-to.
-fn without_folders(listing: mirror.Listing, returning: [Image]) -> List<Text> {
-  var lines = List<Text>()
-  for image in returning {
-    folder = folder_of(image.file)
-    if not listing.spellings_of(folder).has(folder) {
-      lines.push("{image.file}: the mirror has no folder spelled \"{folder}\"")
-    }
-  }
-
-  if not lines.is_empty() {
-    lines.push("correct each folder's name, or make an empty folder of that name in the mirror")
-  }
-
-  lines
-}
-
-spec fn keeps_new_images(plan: Plan, sources: forecast.Sources) -> Bool {
-  every version, image in plan.model.images {
-    plan.kept.has(version) or not sources.has(image.file)
-  }
-}
-
-// Each returning image is needed, so pruning keeps it, unless a broken link that the restore mends
-// turns into an image that can take its place.
-fn needless(all_plans: Map<Text, Plan>, sources: forecast.Sources) -> List<Text> {
-  claim if result.is_empty() {
-    every _, plan in all_plans { keeps_new_images(plan, sources) }
-  }
-
-  var lines = List<Text>()
-  for _, plan in all_plans {
-    invariant every name, earlier in all_plans {
-      _rest.has(name) or not lines.is_empty() or keeps_new_images(earlier, sources)
-    }
-
-    links = plan.model.images.values()
-      .map(image => image.file)
-      .filter(file => sources.get(file) is some(:mended_link(_)))
-    reason = "it would leave again, once a broken link in the mirror works ({links.join(", ")})"
-    lines += plan.leaving()
-      .filter(image => sources.has(image.file))
-      .map(image => "{image.file}: {reason}")
-  }
-
-  lines
 }
 
 // Chooses the images that come back, and prints the plans of the mirror as it will be with them,
@@ -317,14 +218,14 @@ fn show_restore(options: Options, cold: Path, locked: read io.Folder? = none) ->
     fail Failure.bad_input(e.message())
   }
 
-  all_plans = make_plans(after.models)
+  all_plans = plans.make_all(after.models)
   incoming = checksums.Incoming { cold, listing: inputs.listing, sources: after.sources }
-  mistakes = in_cold.duplicates
+  found = in_cold.duplicates
     + checksums.failures(mirror_path, all_plans, incoming)
-    + taken_paths(mirror_path, returning)
-    + needless(all_plans, after.sources)
-    + without_folders(inputs.listing, returning)
-  if not mistakes.is_empty() { fail Failure.mistakes(mistakes) }
+    + mistakes.taken_paths(mirror_path, returning)
+    + mistakes.needless_images(all_plans, after.sources)
+    + mistakes.images_without_folders(inputs.listing, returning)
+  mistakes.refuse_if_any(found)
   if locked is some(folder) { check_in_place(options, folder, has_printed: false) }
 
   others = after.listing.others().filter(file => not copier.is_draft(file))

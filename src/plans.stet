@@ -1,6 +1,6 @@
 // Decides which of a model's images stay. Only this module can make a Plan, so the rules on that
 // type hold for every plan that's shown or carried out.
-import ./models { Image, Images, Model, Router, Version }
+import ./models { Image, Images, Model, Models, Router, Version }
 import ./routes { Route, has_images, is_route }
 import ./sharing
 
@@ -181,6 +181,17 @@ pub fn make(take model: Model, effort: Int = sharing.usual_effort) -> Plan {
   }
 
   Plan { model, outlooks, kept, is_smallest: proposal.is_smallest }
+}
+
+pub fn make_all(chosen: Models) -> Map<Text, Plan> {
+  claim every name, _ in result { chosen.has(name) }
+  claim every name, model in chosen {
+    result.get(name) is some(plan) and identical(plan.model, model)
+  }
+
+  var all_plans = Map<Text, Plan>()
+  for name, model in chosen { all_plans[name] = make(model) }
+  all_plans
 }
 
 proof fn roles_cover_a_route(model: Model, router: Router, outlook: Outlook, kept: Images) {
