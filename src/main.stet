@@ -5,6 +5,7 @@ import io
 import ./checksums
 import ./mover { Mover }
 import ./inputs { Inputs, Paths, read_cold_storage, read_inputs }
+import ./locks { LockedRun, lock_for_preview }
 import ./mistakes { has_every_folder, keeps_new_images }
 import ./models { Image, Models, canonical }
 import ./output { Failure, print, print_problem }
@@ -17,7 +18,6 @@ import ./restore/finder
 import ./restore/forecast
 import ./scopes { Scope }
 import ./transfers
-import ./mirror
 
 // Carrying out a plan and restoring are the only ways in which this program changes a file.
 claim never uses files except [
@@ -81,19 +81,6 @@ fn Options.scope(self) -> Scope {
   if @model is some(name) { :model(name, canonical(name)) } else { :whole_mirror }
 }
 
-// A run reads the mirror by its path, but changes the folder that it locked. So those have to be
-// the same from the time that it has the lock until it ends.
-fn check_in_place(options: Options, locked: io.Folder, has_printed: Bool) {
-  problem: Text = {
-    if mirror.is_in_place(options.mirror.path(), locked) { return }
-    "the mirror was replaced during this run, so run it again"
-  } catch e {
-    e.unquoted()
-  }
-
-  fail if has_printed { Failure.unfinished(problem) } else { Failure.bad_input(problem) }
-}
-
 spec fn keeps_everything(plan: Plan) -> Bool {
   every version, _ in plan.model.images { plan.kept.has(version) }
 }
@@ -110,7 +97,7 @@ spec fn has_every_model_passed(mirror_path: Path, inputs: Inputs) -> Bool {
 }
 
 // Plans the models in the run's scope, and prints the plans unless a mistake makes them unsafe.
-fn show_plans(options: Options, scope: Scope, locked: read io.Folder? = none) -> Map<Text, Plan> {
+fn show_plans(options: Options, scope: Scope, run: read LockedRun? = none) -> Map<Text, Plan> {
   claim never uses files except [files.read]
   claim before plans.make(_, _) { read_inputs returned _ }
 
@@ -175,21 +162,21 @@ fn show_plans(options: Options, scope: Scope, locked: read io.Folder? = none) ->
   }
 
   mistakes.refuse_if_any(found)
-  if locked is some(folder) { check_in_place(options, folder, has_printed: false) }
 
-  print(report.preview(all_plans, inputs.listing.others().filter(file => scope.has_file(file))))
+  text = report.preview(all_plans, inputs.listing.others().filter(file => scope.has_file(file)))
+  if run is some(locked) { locked.announce(text) } else { print(text) }
   all_plans
 }
 
 // Chooses the images that come back, and prints the plans of the mirror as it will be with them,
 // unless a mistake makes that unsafe.
-fn show_restore(options: Options, cold: Path, locked: read io.Folder? = none) -> List<Image> {
+fn show_restore(options: Options, cold: Path, run: read LockedRun? = none) -> List<Image> {
   claim never uses files except [files.read]
   claim before choose(_, _, _) { read_inputs returned _ and finder.find_images returned _ }
 
   // The report was printed, it keeps every new image, and all that it keeps has passed its checks.
   claim if succeeds {
-    any report.preview(shown, _, _) returned text {
+    any report.restore_preview(shown, _, _, _) returned text {
       io.write_stdout(text) returned _
         and any forecast.after_restore(_, _, listing, _) returned after {
           (any read_inputs(_) returned inputs { identical(inputs.listing, listing) })
@@ -226,20 +213,15 @@ fn show_restore(options: Options, cold: Path, locked: read io.Folder? = none) ->
     + mistakes.needless_images(all_plans, after.sources)
     + mistakes.images_without_folders(inputs.listing, returning)
   mistakes.refuse_if_any(found)
-  if locked is some(folder) { check_in_place(options, folder, has_printed: false) }
 
   others = after.listing.others().filter(file => not copier.is_draft(file))
-  print(report.preview(all_plans, others, all_returns))
-  print("Coming back: {report.total(returning)}. Nothing leaves in this run.\n")
+  text = report.restore_preview(all_plans, others, all_returns, returning)
+  if run is some(locked) { locked.announce(text) } else { print(text) }
   returning
 }
 
 fn preview(options: Options) {
-  // This waits for a run that's moving images, so as not to show a mirror that's half pruned.
-  _lock = io.Folder.open_to_read(options.mirror.path()).lock(shared: true) catch e {
-    fail Failure.bad_input(e.unquoted())
-  }
-
+  _lock = lock_for_preview(options.mirror.path())
   if options.look_in is some(cold) {
     _ = show_restore(options, cold.path())
   } else {
@@ -293,7 +275,7 @@ fn prune(options: Options, scope: Scope, cold: Path) {
   // Every plan that was printed is carried out, even after a move has failed, unless the mirror
   // turns out to have been replaced.
   claim after show_plans(_, _, _) returned shown {
-    check_in_place failed _ or every _, plan in shown {
+    LockedRun.stop_if_replaced failed _ or every _, plan in shown {
       any Mover.carry_out(_, done, _) returned _ { identical(done, plan) }
     }
   }
@@ -309,12 +291,11 @@ fn prune(options: Options, scope: Scope, cold: Path) {
     })
   }
 
-  check_in_place(options, mover.mirror, has_printed: false)
+  run = LockedRun.begin(options.mirror.path(), mover.mirror)
   mover.sync_earlier_moves(scope) catch e { fail Failure.unfinished(e.unquoted()) }
 
   var outcome = transfers.Outcome {}
-  all_plans = show_plans(options, scope, mover.mirror)
-  check_in_place(options, mover.mirror, has_printed: true)
+  all_plans = show_plans(options, scope, run)
   for _, plan in all_plans {
     invariant every name, earlier in all_plans {
       _rest.has(name) or any Mover.carry_out(_, done, _) returned _ { identical(done, earlier) }
@@ -323,15 +304,7 @@ fn prune(options: Options, scope: Scope, cold: Path) {
     mover.carry_out(plan, edit outcome)
   }
 
-  for failed in outcome.failed { print_problem("{failed.image.file}: {failed.reason}") }
-
-  print("Moved to cold storage: {report.total(outcome.done)}.\n")
-  check_in_place(options, mover.mirror, has_printed: true)
-  if not outcome.failed.is_empty() {
-    fail Failure.unfinished(
-      "couldn't move {report.total(outcome.failed.map(failed => failed.image))}"
-    )
-  }
+  run.finish(outcome, heading: "Moved to cold storage", verb: "move")
 }
 
 fn restore(options: Options, cold: Path) {
@@ -364,25 +337,15 @@ fn restore(options: Options, cold: Path) {
 
   copier = Copier.open(options.mirror.path(), cold) catch e { fail Failure.bad_input(e.unquoted()) }
 
-  check_in_place(options, copier.mirror, has_printed: false)
-  returning = show_restore(options, cold, copier.mirror)
-  check_in_place(options, copier.mirror, has_printed: true)
+  run = LockedRun.begin(options.mirror.path(), copier.mirror)
+  returning = show_restore(options, cold, run)
 
   // This comes first, since the copies may need the room that old drafts take up.
   unfinished = copier.finish_earlier_runs()
   for line in unfinished { print_problem(line) }
 
   outcome = copier.bring_back(returning)
-  for failed in outcome.failed { print_problem("{failed.image.file}: {failed.reason}") }
-
-  print("Restored from cold storage: {report.total(outcome.done)}.\n")
-  check_in_place(options, copier.mirror, has_printed: true)
-  if not outcome.failed.is_empty() {
-    fail Failure.unfinished(
-      "couldn't restore {report.total(outcome.failed.map(failed => failed.image))}"
-    )
-  }
-
+  run.finish(outcome, heading: "Restored from cold storage", verb: "restore")
   if not unfinished.is_empty() {
     fail Failure.unfinished("couldn't finish what an earlier restore may have left")
   }
@@ -395,7 +358,7 @@ spec fn Options.asks_for(self, scope: Scope) -> Bool {
   }
 }
 
-fn run(options: Options) {
+fn run_job(options: Options) {
   claim before show_plans(_, scope, _) { options.asks_for(scope) }
 
   // A preview changes nothing.
@@ -423,6 +386,6 @@ fn run(options: Options) {
 
 fn main() -> u8 {
   options = read_options() catch e { return cli.report(e) }
-  run(options) catch failure { return failure.report() }
+  run_job(options) catch failure { return failure.report() }
   0
 }

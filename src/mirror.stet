@@ -95,9 +95,3 @@ fn follow_link(entry: io.WalkEntry) -> io.Stat? {
   if stat.kind == :folder { fail Problem.folder_link(entry.name) }
   stat
 }
-
-// Whether the path still leads to the folder that was opened. An upload may rename another folder
-// into its place, or point a link at one.
-pub fn is_in_place(mirror: Path, opened: io.Folder) -> Bool {
-  io.stat(mirror) is some(now) and opened.stat() is some(held) and now.is_same_file(held)
-}

@@ -39,6 +39,21 @@ pub fn preview(
   lines.map(line => "{printf.replace_control_chars(line)}\n").join("")
 }
 
+// The report of a restore, which brings back the images in `returning`.
+pub fn restore_preview(
+  all_plans: Map<Text, Plan>,
+  others: [Text],
+  all_returns: Map<Text, Return>,
+  returning: [Image],
+) -> Text {
+  claim any preview(shown, _, _) returned text {
+    identical(shown, all_plans) and result.starts_with(text)
+  }
+
+  preview(all_plans, others, all_returns)
+    + "Coming back: {total(returning)}. Nothing leaves in this run.\n"
+}
+
 pub fn total(images: [Image]) -> Text {
   "{images.size.with_noun("image", "images")}, {size_text(images.sum(image => image.bytes))}"
 }
