@@ -13,6 +13,8 @@ pub data Paths { mirror: Path, inventory: Path, upgrades: Path }
 pub data Inputs { models: Models, listing: mirror.Listing }
 
 pub fn read_inputs(paths: Paths) -> Inputs {
+  claim never uses files except [files.read]
+
   // An input that can't be read is never taken for an empty one, which would let images go.
   claim if succeeds {
     mirror.add_images returned _
