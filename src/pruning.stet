@@ -146,8 +146,9 @@ fn report_on(inputs: Inputs, scope: Scope, all_plans: Map<Text, Plan>) -> Text {
 // There's a plan for just the models in the scope. A plan's rules are about its own model, so that
 // has to be the one that was read, in full.
 spec fn are_plans_for(all_plans: Map<Text, Plan>, inputs: Inputs, scope: Scope) -> Bool {
-  (every name, plan in all_plans { inputs.models.get(name) == plan.model })
-    and every name, _ in inputs.models { all_plans.has(name) == scope.covers(name) }
+  (every name, plan in all_plans {
+    inputs.models.get(name) is some(model) and identical(plan.model, model)
+  }) and every name, _ in inputs.models { all_plans.has(name) == scope.covers(name) }
 }
 
 spec fn have_passed(mirror: Path, all_plans: Map<Text, Plan>) -> Bool {
@@ -173,8 +174,8 @@ spec fn keeps_everything(plan: Plan) -> Bool {
 // checks, whether or not it's printed.
 spec fn has_no_mistakes(mirror: Path, inputs: Inputs) -> Bool {
   has_every_folder(inputs) and every name, model in inputs.models {
-    any plans.make_all(_) returned made {
-      made.get(name) is some(plan)
+    any checksums.failures(_, checked, _) returned _ {
+      checked.get(name) is some(plan)
         and identical(plan.model, model)
         and checksums.has_passed(mirror, plan, incoming: none)
     }
