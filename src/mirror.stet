@@ -23,8 +23,10 @@ pub data Listing {
   regular: List<Text>,             // other files, and the links to them or to images
 }
 
-// The files that aren't images, in the order of the report.
-pub fn Listing.others(self) -> List<Text> { @irregular + @regular }
+// The files that aren't images and that `is_wanted` picks, in the order of the report.
+pub fn Listing.others_where(self, is_wanted: fn(Str) -> Bool) -> List<Text> {
+  @irregular.filter(file => is_wanted(file)) + @regular.filter(file => is_wanted(file))
+}
 
 // The mirror's folders for the same model as this one, however they're spelled.
 pub fn Listing.spellings_of(self, folder: Str) -> List<Text> {

@@ -5,7 +5,7 @@ with Fs, Disk, FileInfo, FileControl = FakeDisk.new()
 
 fn scan() -> (Models, List<Text>) {
   var found: Models = Map()
-  others = add_images(edit found, "mirror").others()
+  others = add_images(edit found, "mirror").others_where(_ => true)
   (found, others)
 }
 

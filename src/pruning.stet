@@ -140,7 +140,7 @@ fn check_move(mirror: Path, inputs: Inputs, scope: Scope, all_plans: Map<Text, P
 }
 
 fn report_on(inputs: Inputs, scope: Scope, all_plans: Map<Text, Plan>) -> Text {
-  report.preview(all_plans, inputs.listing.others().filter(file => scope.has_file(file)))
+  report.preview(all_plans, inputs.listing.others_where(file => scope.has_file(file)))
 }
 
 // There's a plan for just the models in the scope. A plan's rules are about its own model, so that

@@ -134,7 +134,7 @@ fn check_restore(mirror: Path, cold: Path, inputs: Inputs, in_cold: Found, chose
 
 // A restore removes the drafts that an earlier one left, so they aren't listed.
 fn Choice.report(self) -> Text {
-  others = @after.listing.others().filter(file => not is_draft(file))
+  others = @after.listing.others_where(file => not is_draft(file))
   report.restore_preview(@all_plans, others, @all_returns, @returning)
 }
 
